@@ -1,0 +1,14 @@
+# Notes
+
+## Open questions about the spec
+- **What is the grid?** The spec doesn't say. Here it's flat, with whole coordinates from -1,000,000,000 to 1,000,000,000, so that distances are exact. The server projects its maps onto it and chooses the unit. There's no elevation or time.
+- **How is a stop placed?** Here it names one of the track's points by index, since coordinates alone can't say whether a stop is on the way out or the way back.
+- **Which distance is the worst deviation?** Here each dropped point is measured to the leg that replaced it, and not to whichever leg happens to be nearest. That's never smaller, so the spec's bound holds, and a dropped second lap doesn't pass as no loss.
+
+## Rules that must always hold
+1. My link is never longer than the limit, and holds nothing that a chat would mangle.
+2. Whoever opens my link gets my start, my finish and my named stops, in order, exactly where I put them.
+3. No point of my track is farther from the route that they see than the deviation I was told.
+4. My hike is refused for length when its start, finish and stops alone won't fit, and only then.
+5. No link that a stranger sends can crash the server, hang it or fill its memory.
+6. A link that was cut short is refused, and never shown as a shorter hike.
