@@ -1,0 +1,65 @@
+// Spells a list of numbers in letters and digits, with no separators.
+//
+// A number is written in base 31, with its highest digit first. Half of the 62 characters end a
+// number, and the other half say that more follows. Those count from 1, so there are no leading
+// zeros, and each number has just one spelling. Base 64 would save 1%, but chats take its `-` and
+// `_` for punctuation or italics.
+
+import ./errors { DecodeError }
+
+const base = 31
+
+type Digit = Int where 0 <= it < 2 * base
+
+// Digits below `base` are a to z and 0 to 4. The rest are A to Z and 5 to 9.
+fn character(digit: Digit) -> Ascii {
+  match digit {
+    0..=25 => u8(Int('a') + digit)
+    26..=30 => u8(Int('0') + digit - 26)
+    31..=56 => u8(Int('A') + digit - 31)
+    else => u8(Int('5') + digit - 57)
+  }
+}
+
+fn digit_of(byte: u8) -> Digit? {
+  match byte {
+    'a'..='z' => Int(byte - 'a')
+    '0'..='4' => Int(byte - '0') + 26
+    'A'..='Z' => Int(byte - 'A') + 31
+    '5'..='9' => Int(byte - '5') + 57
+    else => none
+  }
+}
+
+pub fn write(numbers: [Size]) -> Text {
+  var text = ""
+  for number in numbers {
+    write_leading(edit text, number / base)
+    text.push(character(number % base))
+  }
+
+  text
+}
+
+// Writes all of a number's digits but the last.
+fn write_leading(edit text: Text, leading: Size) {
+  if leading == 0 { return }
+  write_leading(edit text, (leading - 1) / base)
+  text.push(character(base + (leading - 1) % base))
+}
+
+pub fn read(text: [u8]) -> List<Size> {
+  var numbers = List<Size>(), leading: Size = 0
+  for at, byte in text {
+    digit = digit_of(byte) else fail DecodeError.bad_character(at)
+    if digit < base {
+      numbers.push(Size.of(leading * base + digit) else fail DecodeError.malformed)
+      leading = 0
+    } else {
+      leading = Size.of(leading * base + digit - base + 1) else fail DecodeError.malformed
+    }
+  }
+
+  if leading > 0 { fail DecodeError.cut_short }
+  numbers
+}
