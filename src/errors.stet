@@ -6,6 +6,8 @@ pub type DecodeError =
   | cut_short
   // The code doesn't describe a route.
   | malformed
+  // The route has more points than this, which is the caller's `max_points`.
+  | too_many_points(Size)
 
 DecodeError is Shown {
   fn text(self) -> Text {
@@ -13,6 +15,7 @@ DecodeError is Shown {
       :bad_character(at) => "the code has something other than a letter or a digit at offset {at}"
       :cut_short => "the end of the code is missing"
       :malformed => "the code doesn't describe a route"
+      :too_many_points(most) => "the route has more points than max_points, which is {most}"
     }
   }
 }

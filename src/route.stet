@@ -1,0 +1,25 @@
+// The points and stops that a route is made of.
+
+// With this bound, the square of any distance on the grid fits in an Int.
+pub const max_coordinate = 1_000_000_000
+
+pub type Coordinate = Int where -max_coordinate <= it <= max_coordinate
+
+// A place on a flat grid, whose unit is the caller's choice.
+pub data Point { x: Coordinate, y: Coordinate }
+
+// A named point of a track or a route.
+pub data Stop {
+  // The index of its point.
+  at: Size,
+  // Any text. A decoded name comes from a stranger, so escape it before you show it.
+  name: Text,
+}
+
+// A hike, as its link describes it.
+pub data Route {
+  // From the start to the finish, joined by straight legs. There's at least one.
+  points: List<Point>,
+  // In the order in which they're reached.
+  stops: List<Stop>,
+}
