@@ -1,0 +1,119 @@
+// Lays out a route's moves and stops as a list of numbers.
+//
+//     code = version, count, move…, count, stop…
+//     move = step
+//     step = signed(dx) + 2, signed(dy)
+//     stop = index of its point, count, letter…
+//
+// Each list begins with its count, so a code that has lost its end never reads as a shorter route.
+// Links outlive servers, so any change to what a code means needs a new version.
+
+import ./errors { DecodeError }
+import ./moves { Move, Offset }
+import ./route { Stop }
+
+const version = 1
+
+// A move's first number is at least this if it's a step.
+const first_step = 2
+
+pub data Outline { moves: List<Move>, stops: List<Stop> }
+
+pub fn write(outline: Outline) -> List<Size> {
+  var numbers: List<Size> = [version, outline.moves.size]
+  for move in outline.moves { numbers.extend(move_numbers(move)) }
+  numbers.push(outline.stops.size)
+  for stop in outline.stops { numbers.extend(stop_numbers(stop)) }
+  numbers
+}
+
+pub fn move_numbers(move: Move) -> List<Size> {
+  match move {
+    :step(dx, dy) => [offset_number(dx) + first_step, offset_number(dy)]
+  }
+}
+
+fn stop_numbers(stop: Stop) -> List<Size> {
+  letters = stop.name.char_list()
+  var numbers: List<Size> = [stop.at, letters.size]
+  numbers.extend(letters.map(letter_number))
+  numbers
+}
+
+pub fn read(numbers: [Size]) -> Outline {
+  if number_at(numbers, 0) != version { fail DecodeError.unknown_version }
+  (moves, moves_end) = read_moves(numbers, 2, number_at(numbers, 1))
+  (stops, end) = read_stops(numbers, moves_end + 1, number_at(numbers, moves_end))
+  if end != numbers.size { fail DecodeError.malformed }
+  Outline { moves, stops }
+}
+
+// This and the readers below it also return where the next thing starts. A count may be a lie, so
+// no room is reserved for it.
+fn read_moves(numbers: [Size], start: Size, count: Size) -> (List<Move>, Size) {
+  var moves = List<Move>(), at = start
+  for _ in 0..count {
+    (move, next) = read_move(numbers, at)
+    moves.push(move)
+    at = next
+  }
+
+  (moves, at)
+}
+
+fn read_move(numbers: [Size], at: Size) -> (Move, Size) {
+  first = number_at(numbers, at)
+  second = number_at(numbers, at + 1)
+  if first < first_step { fail DecodeError.malformed }
+  (:step(offset_of(first - first_step), offset_of(second)), at + 2)
+}
+
+fn read_stops(numbers: [Size], start: Size, count: Size) -> (List<Stop>, Size) {
+  var stops = List<Stop>(), at = start
+  for _ in 0..count {
+    (stop, next) = read_stop(numbers, at)
+    stops.push(stop)
+    at = next
+  }
+
+  (stops, at)
+}
+
+fn read_stop(numbers: [Size], at: Size) -> (Stop, Size) {
+  point = number_at(numbers, at)
+  end = at + 2 + number_at(numbers, at + 1)
+  if end > numbers.size { fail DecodeError.cut_short }
+  letters = numbers[at + 2..end].map(letter_of)
+  (Stop { at: point, name: Text.from_chars(letters) }, end)
+}
+
+fn number_at(numbers: [Size], at: Size) -> Size { numbers.get(at) else fail DecodeError.cut_short }
+
+// Numbers offsets in the order 0, -1, 1, -2, 2, so that small ones are short.
+fn offset_number(offset: Offset) -> Size {
+  if offset >= 0 { 2 * offset } else { -2 * offset - 1 }
+}
+
+fn offset_of(number: Size) -> Offset {
+  offset = if number % 2 == 0 { number / 2 } else { -(number + 1) / 2 }
+  Offset.of(offset) else fail DecodeError.malformed
+}
+
+// A letter's number is its code point, except that a to z and the space trade places with the
+// first 27, so that they take one character each.
+fn traded(code: Size) -> Size {
+  match code {
+    0..=25 => code + Int('a')
+    97..=122 => code - Int('a')
+    26 => Int(' ')
+    32 => 26
+    else => code
+  }
+}
+
+fn letter_number(letter: Char) -> Size { traded(Int(letter)) }
+
+fn letter_of(number: Size) -> Char {
+  code = u32.of(traded(number)) else fail DecodeError.malformed
+  Char.of(code) else fail DecodeError.malformed
+}

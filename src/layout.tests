@@ -1,0 +1,31 @@
+const sample = Outline { moves: [:step(3, -4), :step(0, 1)], stops: [Stop { at: 1, name: "a B" }] }
+
+test "a layout, worked by hand" {
+  expect write(sample) == [1, 2, 8, 7, 2, 2, 1, 1, 3, 0, 26, 66]
+}
+
+test "reading undoes writing" (outline: Outline) { expect read(write(outline)) == outline }
+
+test "a layout without its end is refused" (outline: Outline, cut: Size) {
+  numbers = write(outline)
+  expect read(numbers[..cut % numbers.size]) fails :cut_short
+}
+
+test "numbers after the end are refused" { expect read(write(sample) + [0]) fails :malformed }
+
+test "another version is refused" { expect read([each(0, 2), 0, 0]) fails :unknown_version }
+
+test "a huge count is refused when the numbers run out" {
+  huge = 1 << 56
+  expect read([1, huge, 2, 2]) fails :cut_short
+  expect read([1, 0, huge, 0, 0]) fails :cut_short
+  expect read([1, 0, 1, 0, huge, 0]) fails :cut_short
+}
+
+test "a step that's longer than the grid is refused" {
+  expect read([1, 1, 2, 4_000_000_001, 0]) fails :malformed
+}
+
+test "a letter that isn't in Unicode is refused" {
+  expect read([1, 0, 1, 0, 1, each(0xd800, 0x11_0000, 1 << 32)]) fails :malformed
+}
