@@ -1,3 +1,22 @@
+// Why a hike can't be encoded.
+pub type EncodeError =
+  // The track has no points.
+  | empty_track
+  // The stop with this index is past the end of the track, or earlier than the stop before it.
+  | misplaced_stop(Size)
+  // The start, the finish and the stops alone take this many characters, which is over the limit.
+  | too_long(needed: Size)
+
+EncodeError is Shown {
+  fn text(self) -> Text {
+    match self {
+      :empty_track => "the track has no points"
+      :misplaced_stop(index) => "the stop at index {index} is off the track or out of order"
+      :too_long(needed) => "the start, finish and stops alone need {needed} characters"
+    }
+  }
+}
+
 // Why a code can't be decoded.
 pub type DecodeError =
   // The byte at this offset isn't an ASCII letter or digit.

@@ -23,3 +23,13 @@ pub data Route {
   // In the order in which they're reached.
   stops: List<Stop>,
 }
+
+// Returns the index of the first stop that's past the last point, or earlier than the stop before
+// it. Several stops may share a point.
+pub fn misplaced_stop(stops: [Stop], point_count: Size) -> Size? {
+  for i, stop in stops {
+    if stop.at >= point_count or (i > 0 and stop.at < stops[i - 1].at) { return i }
+  }
+
+  none
+}
