@@ -19,7 +19,8 @@ export fn encode(track: [Point], stops: [Stop], limit: Size) -> Encoded fails En
   Encoded { code }
 }
 
-// Decodes a code from anyone. `max_points` should be the longest track that you'd encode.
+// Decodes a code from anyone. A short code can hold any number of laps, so `max_points` bounds the
+// time and memory that this takes. Pass the size of the longest track that you'd encode.
 export fn decode(code: Str, max_points: Size) -> Route fails DecodeError {
   codec.read(code, max_points)
 }

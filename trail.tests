@@ -1,7 +1,5 @@
 import ./src/digits
-import ./src/route { Coordinate }
-
-fn path(pairs: [(Coordinate, Coordinate)]) -> List<Point> { pairs.map(((x, y)) => Point { x, y }) }
+import ./src/helpers { path }
 
 const walk = path([(0, 0), (10, 0), (10, 5)])
 const lake = [Stop { at: 1, name: "lake" }]
@@ -17,6 +15,17 @@ test "a track that fits comes back whole" (first: Point, others: List<Point>, na
   stops = [Stop { at: 0, name }, Stop { at: 0, name: "湖 🥾" }, Stop { at: others.size, name: "" }]
   code = encode(track, stops, 1_000_000).code
   expect decode(code, track.size) == Route { points: track, stops }
+}
+
+test "a code with the way back folded, worked by hand" {
+  there_and_back = path([(0, 0), (10, 0), (10, 5), (10, 0), (0, 0)])
+  expect encode(there_and_back, [], 99).code == "becawackbcca"
+  expect decode("becawackbcca", 99).points == there_and_back
+}
+
+test "a short code can't ask for more points than the caller allows" {
+  bomb = digits.write([1, 2, 2, 0, 0, 1, 1 << 40, 0])
+  expect decode(bomb, 1_000_000) fails :too_many_points(1_000_000)
 }
 
 test "the limit is exact" {

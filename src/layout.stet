@@ -1,20 +1,21 @@
 // Lays out a route's moves and stops as a list of numbers.
 //
-//     code = version, count, move…, count, stop…
-//     move = step
-//     step = signed(dx) + 2, signed(dy)
-//     stop = index of its point, count, letter…
+//     code    = version, count, move…, count, stop…
+//     move    = retrace or step
+//     retrace = 0 for forward or 1 for backward, back, count
+//     step    = offset + 2, offset
+//     stop    = index of its point, count, letter…
 //
 // Each list begins with its count, so a code that has lost its end never reads as a shorter route.
 // Links outlive servers, so any change to what a code means needs a new version.
 
 import ./errors { DecodeError }
-import ./moves { Move, Offset }
+import ./moves { Direction, Move, Offset, Retrace }
 import ./route { Stop }
 
 const version = 1
 
-// A move's first number is at least this if it's a step.
+// A move's first number is at least this if it's a step. Those below it are a retrace's direction.
 const first_step = 2
 
 pub data Outline { moves: List<Move>, stops: List<Stop> }
@@ -30,6 +31,7 @@ pub fn write(outline: Outline) -> List<Size> {
 pub fn move_numbers(move: Move) -> List<Size> {
   match move {
     :step(dx, dy) => [offset_number(dx) + first_step, offset_number(dy)]
+    :retrace(retrace) => [Int(retrace.direction), retrace.back, retrace.count]
   }
 }
 
@@ -64,7 +66,11 @@ fn read_moves(numbers: [Size], start: Size, count: Size) -> (List<Move>, Size) {
 fn read_move(numbers: [Size], at: Size) -> (Move, Size) {
   first = number_at(numbers, at)
   second = number_at(numbers, at + 1)
-  if first < first_step { fail DecodeError.malformed }
+  if first < first_step {
+    count = number_at(numbers, at + 2)
+    return (:retrace(Retrace { direction: Direction.all[first], back: second, count }), at + 3)
+  }
+
   (:step(offset_of(first - first_step), offset_of(second)), at + 2)
 }
 

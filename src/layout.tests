@@ -4,6 +4,11 @@ test "a layout, worked by hand" {
   expect write(sample) == [1, 2, 8, 7, 2, 2, 1, 1, 3, 0, 26, 66]
 }
 
+test "a retrace's numbers, worked by hand" {
+  expect move_numbers(:retrace(Retrace { direction: :forward, back: 5, count: 9 })) == [0, 5, 9]
+  expect move_numbers(:retrace(Retrace { direction: :backward, back: 2, count: 3 })) == [1, 2, 3]
+}
+
 test "reading undoes writing" (outline: Outline) { expect read(write(outline)) == outline }
 
 test "a layout without its end is refused" (outline: Outline, cut: Size) {

@@ -1,11 +1,14 @@
-fn path(pairs: [(Coordinate, Coordinate)]) -> List<Point> { pairs.map(((x, y)) => Point { x, y }) }
+import ./helpers { path }
 
-test "each step is the difference from the point before" {
-  expect fold(path([(100, 200), (103, 196)])) == [:step(100, 200), :step(3, -4)]
+const three_steps: List<Move> = [:step(1, 0), :step(1, 0), :step(1, 0)]
+
+fn after_retrace(direction: Direction, back: Size, count: Size) -> List<Int> {
+  points = unfold(three_steps + [:retrace(Retrace { direction, back, count })], 9)
+  points.map(point => point.x)
 }
 
-test "unfolding undoes folding" (points: List<Point>) {
-  expect unfold(fold(points), points.size) == points
+test "each step starts from the point before" {
+  expect unfold([:step(100, 200), :step(3, -4)], 2) == path([(100, 200), (103, 196)])
 }
 
 test "a step off the grid is refused" {
@@ -13,6 +16,18 @@ test "a step off the grid is refused" {
   expect unfold([:step(max_coordinate, -max_coordinate), :step(dx, dy)], 9) fails :malformed
 }
 
+test "a retrace walks back, or goes around again" {
+  expect after_retrace(:backward, 2, 2) == [1, 2, 3, 2, 1]
+  expect after_retrace(:forward, 2, 5) == [1, 2, 3, 2, 3, 2, 3, 2]
+}
+
+test "a retrace of points that don't exist is refused" {
+  expect after_retrace(each(Direction.all), each(0, 4), 1) fails :malformed
+  expect after_retrace(:backward, 2, 3) fails :malformed
+}
+
 test "one point too many is refused" {
-  expect unfold([:step(1, 1), :step(1, 1)], 1) fails :too_many_points(1)
+  expect unfold(three_steps, 2) fails :too_many_points(2)
+  expect after_retrace(:forward, 1, 6).size == 9
+  expect after_retrace(:forward, 1, each(7, 1 << 56)) fails :too_many_points(9)
 }
