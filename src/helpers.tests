@@ -10,3 +10,15 @@ pub type Place = Int where 0 <= it < 6
 pub fn tour(places: [Place]) -> List<Point> {
   places.map(place => Point { x: place % 3 * 700, y: place / 3 * 900 })
 }
+
+// A plain model of the distance from p to a leg, in floats.
+pub fn distance_to_leg(p: Point, a: Point, b: Point) -> F64 {
+  (leg_x, leg_y) = (F64(b.x - a.x), F64(b.y - a.y))
+  (x, y) = (F64(p.x - a.x), F64(p.y - a.y))
+  part = if a == b { 0.0 } else { (x * leg_x + y * leg_y) / (leg_x * leg_x + leg_y * leg_y) }
+  nearest = part.clamp(0.0, 1.0)
+  (x - nearest * leg_x).hypot(y - nearest * leg_y)
+}
+
+// More than the model's rounding error anywhere on the grid.
+pub const float_error = 0.00001
