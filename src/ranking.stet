@@ -1,0 +1,94 @@
+// Ranks a track's points by how much they matter to its shape.
+//
+// This is the Douglas–Peucker order: starting from the required points, the one that matters most
+// is the one that's farthest from its leg. But all the visits to a place get one rank, so a stretch
+// that's retraced loses the same points each time, and still folds.
+
+import ./geometry { Farthest, Square, farthest }
+import ./route { Point }
+import ./visits { previous_visits }
+
+pub data Ranking {
+  // Indexes into the track, with the most important first.
+  order: List<Size>,
+  // The sizes to which `order` may be cut, rising. Adding a point can swing a leg away from others,
+  // so these are just the sizes at which the route is no worse than at any smaller one.
+  cuts: List<Size>,
+}
+
+// Ranks the points of up to `max_places` more places. Those that change nothing are left out.
+// `required` has to rise from the track's first index to its last.
+pub fn rank(track: [Point], required: [Size], max_places: Size) -> Ranking {
+  previous = previous_visits(track)
+  var sketch = Sketch { is_kept: List.filled(track.size, false) }
+  sketch.keep(track, required)
+
+  var least_square = sketch.worst()?.square else 0
+  var order = required.flat_map(at => sketch.other_visits(previous, at)), cuts = List<Size>()
+  sketch.keep(track, order)
+
+  for _ in 0..=max_places {
+    worst = sketch.worst()
+    square = worst?.square else 0
+    if square <= least_square {
+      least_square = square
+      cuts.push(order.size)
+    }
+
+    at = worst?.at else break
+    visits = [at] + sketch.other_visits(previous, at)
+    sketch.keep(track, visits)
+    order.extend(visits)
+  }
+
+  Ranking { order, cuts }
+}
+
+// The route so far.
+type Sketch {
+  is_kept: List<Bool>,
+  // The legs that miss a point. One that has since been split stays until it comes to the top.
+  legs: Heap<Leg> = Heap(),
+}
+
+type Leg { from: Size, to: Size, farthest: Farthest }
+
+// On a tie, the leg that replaces more points is worse, and then the earlier one.
+fn is_worse(a: Leg, b: Leg) -> Bool {
+  (a.farthest.square, a.to - a.from, b.from) > (b.farthest.square, b.to - b.from, a.from)
+}
+
+// The visits to a place that come before `at` in its ring, as far as one that's kept.
+fn Sketch.other_visits(self, previous: [Size], at: Size) -> List<Size> {
+  var visits = List<Size>(), visit = previous[at]
+  while visit != at and not @is_kept[visit] {
+    visits.push(visit)
+    visit = previous[visit]
+  }
+
+  visits
+}
+
+// All are marked before any is measured, or a leg with many visits would be measured for each.
+fn Sketch.keep(edit self, track: [Point], indexes: [Size]) {
+  for at in indexes { @is_kept[at] = true }
+  for at in indexes {
+    if @is_kept[..at].find_last_where(kept => kept) is some(from) { @measure(track, from, at) }
+    if @is_kept[at + 1..].find(true) is some(gap) { @measure(track, at, at + 1 + gap) }
+  }
+}
+
+fn Sketch.measure(edit self, track: [Point], from: Size, to: Size) {
+  leg = Leg { from, to, farthest: farthest(track, from, to) }
+  if leg.farthest.square > 0 { @legs.push(leg, is_worse) }
+}
+
+// The point that's farthest from its leg, or none if they're all on their legs.
+fn Sketch.worst(edit self) -> Farthest? {
+  while @legs.peek() is some(leg) {
+    if not @is_kept[leg.from + 1..leg.to].has(true) { return leg.farthest }
+    @legs.pop(is_worse)
+  }
+
+  none
+}
