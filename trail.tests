@@ -1,5 +1,5 @@
 import ./src/digits
-import ./src/helpers { path }
+import ./src/helpers { Place, distance_to_leg, float_error, path, tour }
 
 const walk = path([(0, 0), (10, 0), (10, 5)])
 const lake = [Stop { at: 1, name: "lake" }]
@@ -48,4 +48,78 @@ test "a code with no points, or with a stop that's off the route or out of order
 test "a code that was cut anywhere is refused" {
   code = encode(path([(52_000, -9_000), (52_400, -9_100)]), [Stop { at: 1, name: "Höhe" }], 99).code
   for size in 0..code.size { expect decode(code[..size], 99) fails :cut_short }
+}
+
+const ridge = path([(0, 0), (100, 240), (200, 400), (300, 290), (400, 0)])
+
+test "points go in order of importance as the limit shrinks" {
+  (limit, kept, worst): (Size, List<Size>, Size) =
+    each((21, [0, 1, 2, 3, 4], 0), (20, [0, 2, 3, 4], 18), (16, [0, 2, 4], 41), (12, [0, 4], 400))
+  encoded = encode(ridge, [], limit)
+  expect decode(encoded.code, 9).points == kept.map(at => ridge[at])
+  expect encoded.deviation == worst
+}
+
+test "a stop outlasts a point that matters more to the shape" {
+  route = decode(encode(ridge, [Stop { at: 1, name: "hut" }], 20).code, 9)
+  expect route.points == [ridge[0], ridge[1], ridge[4]]
+  expect route.stops == [Stop { at: 1, name: "hut" }]
+}
+
+test "a thinned way back still folds" {
+  way_out = List.filled_by(60, i => Point { x: i * 40, y: i * i * 7 % 300 })
+  track = way_out + way_out[..59].reversed()
+  one_way = encode(way_out, [], 100)
+  both_ways = encode(track, [], 106)
+  points = decode(both_ways.code, track.size).points
+  expect points == points.reversed()
+  expect 0 < both_ways.deviation <= one_way.deviation
+}
+
+// Checks a hike against the spec's words, knowing nothing of how the points are chosen.
+fn expect_promises(track: [Point], stop_picks: [u8], limit: Size) {
+  indexes = stop_picks.first_items(3).map(pick => Int(pick) % track.size).sorted()
+  stops = indexes.map(at => Stop { at, name: "{at}" })
+
+  // The required points alone, as a track of their own.
+  required = Set.of([0] + indexes + [track.size - 1]).keys()
+  bare_stops = stops.map(stop => Stop { ..stop, at: required.count(at => at < stop.at) })
+  needed = codec.write(Route { points: required.map(at => track[at]), stops: bare_stops }).size
+  if needed > limit {
+    expect encode(track, stops, limit) fails :too_long(size) and size == needed
+    return
+  }
+
+  encoded = encode(track, stops, limit)
+  expect encoded.code.size <= limit
+  expect encoded.code.bytes.all(byte => byte.is_letter() or byte.is_digit())
+
+  Route { points, stops: decoded_stops } = decode(encoded.code, track.size)
+  expect points.first() == track.first() and points.last() == track.last()
+  expect decoded_stops.map(stop => (stop.name, points[stop.at]))
+    == stops.map(stop => (stop.name, track[stop.at]))
+
+  for point in track {
+    var nearest = distance_to_leg(point, points[0], points[0])
+    for i in 1..points.size {
+      nearest = min(nearest, distance_to_leg(point, points[i - 1], points[i]))
+    }
+
+    expect nearest <= F64(encoded.deviation) + float_error
+  }
+}
+
+test "any track keeps the promises" (
+  first: Point,
+  others: List<Point>,
+  picks: List<u8>,
+  limit: u8,
+) {
+  expect_promises([first] + others, picks, limit)
+}
+
+type TightLimit = Int where 10 <= it <= 70
+
+test "so does one that crosses itself" (places: List<Place>, picks: List<u8>, limit: TightLimit) {
+  expect_promises(tour([0] + places), picks, limit)
 }

@@ -36,6 +36,7 @@ fn print_link(limit: &str) -> Result<()> {
     let encoded = encode(&track, &stops, room)
         .map_err(|error| format!("can't make a code of up to {room} characters: {error}"))?;
     println!("{PREFIX}{}", encoded.code);
+    println!("worst deviation: {}", encoded.deviation);
     Ok(())
 }
 

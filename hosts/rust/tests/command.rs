@@ -36,6 +36,15 @@ fn a_hike_comes_back_from_its_link() {
 }
 
 #[test]
+fn the_limit_covers_the_whole_link() {
+    let hike = "0 0\n100 240\n200 400\n300 290\n400 0\n";
+    let printed = run(&["encode", "41"], hike).unwrap();
+    assert!(printed.find('\n').unwrap() <= 41);
+    assert!(printed.ends_with("\nworst deviation: 41\n"));
+    assert_eq!(open_link(&printed), "0 0\n200 400\n400 0\n");
+}
+
+#[test]
 fn control_codes_in_a_name_dont_reach_the_terminal() {
     let printed = run(&["encode", "80"], "0 0 \x1b[2J\n").unwrap();
     assert_eq!(open_link(&printed), "0 0 \u{fffd}[2J\n");
