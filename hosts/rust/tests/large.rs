@@ -1,0 +1,190 @@
+//! Tries the built library on tracks of a real size and beyond, and on hostile codes.
+use std::time::Instant;
+use stet_trail::stet::{Error, Limits};
+use stet_trail::{decode, encode, DecodeError, Encoded, Point, Stop};
+
+const MILLION: usize = 1_000_000;
+
+/// A repeatable source of random numbers.
+struct Random(u64);
+
+impl Random {
+    fn below(&mut self, bound: usize) -> usize {
+        self.0 = self.0.wrapping_mul(6364136223846793005).wrapping_add(1);
+        (self.0 >> 33) as usize % bound
+    }
+}
+
+/// A winding walk on a grid of metres, with a point about every three.
+fn wander(size: usize) -> Vec<Point> {
+    let mut random = Random(7);
+    let (mut x, mut y, mut heading) = (465_000.0, 5_170_000.0, 0.0_f64);
+    let step = |_| {
+        heading += (random.below(201) as f64 - 100.0) / 500.0;
+        x += 3.0 * heading.cos();
+        y += 3.0 * heading.sin();
+        Point {
+            x: x as i64,
+            y: y as i64,
+        }
+    };
+    (0..size).map(step).collect()
+}
+
+fn there_and_back(way_out: &[Point]) -> Vec<Point> {
+    way_out
+        .iter()
+        .chain(way_out.iter().rev().skip(1))
+        .cloned()
+        .collect()
+}
+
+fn is_near_leg(p: &Point, a: &Point, b: &Point, reach: usize) -> bool {
+    let (leg_x, leg_y) = ((b.x - a.x) as f64, (b.y - a.y) as f64);
+    let (x, y) = ((p.x - a.x) as f64, (p.y - a.y) as f64);
+    let part = ((x * leg_x + y * leg_y) / (leg_x * leg_x + leg_y * leg_y).max(1.0)).clamp(0.0, 1.0);
+    (x - part * leg_x).hypot(y - part * leg_y) <= reach as f64 + 1e-5
+}
+
+/// Encodes a track with a stop partway along it, and checks the spec's promises.
+fn encode_and_check(name: &str, track: &[Point], limit: usize) -> Encoded {
+    let stops = [Stop {
+        at: track.len() / 3,
+        name: "lunch".into(),
+    }];
+    let started = Instant::now();
+    let encoded = encode(track, &stops, limit).unwrap();
+    let time = started.elapsed();
+    let route = decode(&encoded.code, track.len()).unwrap();
+    let (size, points) = (encoded.code.len(), &route.points);
+    println!(
+        "{name}: kept {} of {} in {size} characters, deviation {}, {time:.1?}",
+        points.len(),
+        track.len(),
+        encoded.deviation
+    );
+
+    assert!(
+        size <= limit
+            && encoded
+                .code
+                .bytes()
+                .all(|byte| byte.is_ascii_alphanumeric())
+    );
+    assert_eq!(
+        (points.first(), points.last()),
+        (track.first(), track.last())
+    );
+    let [stop] = &route.stops[..] else {
+        panic!("{:?}", route.stops)
+    };
+    assert_eq!(
+        (stop.name.as_str(), &points[stop.at]),
+        ("lunch", &track[stops[0].at])
+    );
+
+    // Each point is near a leg that's no earlier than the last point's.
+    let mut leg = 0;
+    for point in track {
+        while !is_near_leg(point, &points[leg], &points[leg + 1], encoded.deviation) {
+            leg += 1;
+            assert!(
+                leg + 1 < points.len(),
+                "{point:?} is too far from the route"
+            );
+        }
+    }
+    encoded
+}
+
+#[test]
+fn a_day_hike_uses_its_room() {
+    let track = wander(5_000);
+    let mut last_deviation = usize::MAX;
+    for limit in [50, 100, 200, 500, 2_000] {
+        let encoded = encode_and_check("day hike", &track, limit);
+        // A point takes up to six characters here, and some only help as one of a pair.
+        assert!(limit - encoded.code.len() < 12);
+        assert!(encoded.deviation < last_deviation);
+        last_deviation = encoded.deviation;
+    }
+}
+
+#[test]
+fn the_way_back_and_further_laps_are_nearly_free() {
+    let track = wander(5_000);
+    let once = encode_and_check("one way", &track, 300).deviation;
+    assert!(encode_and_check("both ways", &there_and_back(&track), 320).deviation <= once);
+    let laps: Vec<Point> = track.iter().cycle().take(MILLION).cloned().collect();
+    assert!(encode_and_check("200 laps", &laps, 340).deviation <= once);
+}
+
+#[test]
+fn a_million_points() {
+    let track = wander(MILLION);
+    encode_and_check("long walk", &track, 2_000);
+    encode_and_check("long walk", &track, 200_000);
+    assert_eq!(
+        encode_and_check("long walk", &track, 3 * MILLION).deviation,
+        0
+    );
+}
+
+#[test]
+fn a_million_points_in_awkward_shapes() {
+    let mut random = Random(1);
+    let mut scatter = |width: usize| -> Vec<Point> {
+        let mut coordinate = || random.below(width) as i64 - width as i64 / 2;
+        (0..MILLION)
+            .map(|_| Point {
+                x: coordinate(),
+                y: coordinate(),
+            })
+            .collect()
+    };
+    encode_and_check("standing still", &scatter(1), 2_000);
+    encode_and_check("jitter", &scatter(4), 2_000);
+    encode_and_check("whole grid", &scatter(2_000_000_001), 2_000);
+
+    // The farthest point is always next to an end of its leg, which is the ranking's worst case.
+    let zigzag: Vec<Point> = (0..MILLION as i64)
+        .map(|i| Point { x: i, y: i % 2 * i })
+        .collect();
+    encode_and_check("widening zigzag", &zigzag, 2_000);
+}
+
+#[test]
+fn a_damaged_code_gives_a_route_or_a_refusal_in_bounded_memory() {
+    let code = encode_and_check("sample", &there_and_back(&wander(500)), 120).code;
+    let mut random = Random(2);
+    for _ in 0..200_000 {
+        let mut damaged = code.clone();
+        for _ in 0..=random.below(3) {
+            let at = random.below(damaged.len());
+            let patch = ["", "a", "b", "4", "9", "Z", "999999", "aba", "-"][random.below(9)];
+            damaged.replace_range(at..at + random.below(2), patch);
+        }
+        match Limits::new()
+            .memory(1 << 20)
+            .run(|| decode(&damaged, 1_000))
+        {
+            Ok(route) => assert!(
+                (1..=1_000).contains(&route.points.len())
+                    && route.stops.iter().all(|stop| stop.at < route.points.len())
+            ),
+            Err(Error::Failed(_)) => {}
+            Err(error) => panic!("{damaged}: {error}"),
+        }
+    }
+}
+
+#[test]
+fn a_code_for_billions_of_laps_is_refused_before_they_are_made() {
+    let outcome = Limits::new()
+        .memory(1 << 20)
+        .run(|| decode("bccaab9999999aa", MILLION));
+    assert!(matches!(
+        outcome,
+        Err(Error::Failed(DecodeError::TooManyPoints(MILLION)))
+    ));
+}
