@@ -7,6 +7,8 @@
 
 import ./errors { DecodeError }
 
+part proofs/digits
+
 const base = 31
 
 type Digit = Int where 0 <= it < 2 * base
@@ -32,8 +34,13 @@ fn digit_of(byte: u8) -> Digit? {
 }
 
 pub fn write(numbers: [Size]) -> Text {
+  claim read(result) == numbers by { spelling_scans(numbers) }
+  claim every byte in result.bytes { byte.is_letter() or byte.is_digit() }
+
   var text = ""
-  for number in numbers {
+  for at, number in numbers {
+    invariant text.bytes == spelling(numbers[..at])
+
     write_leading(edit text, number / base)
     text.push(character(number % base))
   }
@@ -43,14 +50,23 @@ pub fn write(numbers: [Size]) -> Text {
 
 // Writes all of a number's digits but the last.
 fn write_leading(edit text: Text, leading: Size) {
+  claim text.bytes == (old text).bytes + leading_spelling(leading)
+
   if leading == 0 { return }
   write_leading(edit text, (leading - 1) / base)
   text.push(character(base + (leading - 1) % base))
 }
 
 pub fn read(text: [u8]) -> List<Size> {
+  claim never panics
+  claim terminates
+  claim if scan(text) is some(done) and done.leading == 0 { succeeds and result == done.numbers }
+
   var numbers = List<Size>(), leading: Size = 0
   for at, byte in text {
+    invariant scan(text[..at]) is some(done) and done.numbers == numbers and done.leading == leading
+
+    proof prefix_scans(text, at + 1)
     digit = digit_of(byte) else fail DecodeError.bad_character(at)
     if digit < base {
       numbers.push(Size.of(leading * base + digit) else fail DecodeError.malformed)
