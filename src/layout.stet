@@ -13,6 +13,8 @@ import ./errors { DecodeError }
 import ./moves { Direction, Move, Offset, Retrace }
 import ./route { Stop }
 
+part proofs/layout
+
 const version = 1
 
 // A move's first number is at least this if it's a step. Those below it are a retrace's direction.
@@ -21,14 +23,30 @@ const first_step = 2
 pub data Outline { moves: List<Move>, stops: List<Stop> }
 
 pub fn write(outline: Outline) -> List<Size> {
+  claim read(result) == outline
+
   var numbers: List<Size> = [version, outline.moves.size]
-  for move in outline.moves { numbers.extend(move_numbers(move)) }
+  for i, move in outline.moves {
+    invariant numbers == [version, outline.moves.size] + moves_layout(outline.moves[..i])
+
+    numbers.extend(move_numbers(move))
+  }
+
   numbers.push(outline.stops.size)
-  for stop in outline.stops { numbers.extend(stop_numbers(stop)) }
+  spec head = numbers
+  for i, stop in outline.stops {
+    invariant numbers == head + stops_layout(outline.stops[..i])
+
+    numbers.extend(stop_numbers(stop))
+  }
+
+  prove numbers == layout(outline)
   numbers
 }
 
 pub fn move_numbers(move: Move) -> List<Size> {
+  claim result == move_layout(move)
+
   match move {
     :step(dx, dy) => [offset_number(dx) + first_step, offset_number(dy)]
     :retrace(retrace) => [Int(retrace.direction), retrace.back, retrace.count]
@@ -36,6 +54,8 @@ pub fn move_numbers(move: Move) -> List<Size> {
 }
 
 fn stop_numbers(stop: Stop) -> List<Size> {
+  claim result == stop_layout(stop)
+
   letters = stop.name.char_list()
   var numbers: List<Size> = [stop.at, letters.size]
   numbers.extend(letters.map(letter_number))
@@ -43,6 +63,18 @@ fn stop_numbers(stop: Stop) -> List<Size> {
 }
 
 pub fn read(numbers: [Size]) -> Outline {
+  claim never panics
+  claim terminates
+  claim every written: Outline {
+    if numbers == layout(written) { succeeds and result == written }
+  }
+
+  prove every written: Outline {
+    if numbers == layout(written) { has_parts(numbers, written) }
+  } by {
+    layout_has_parts(written)
+  }
+
   if number_at(numbers, 0) != version { fail DecodeError.unknown_version }
   (moves, moves_end) = read_moves(numbers, 2, number_at(numbers, 1))
   (stops, end) = read_stops(numbers, moves_end + 1, number_at(numbers, moves_end))
@@ -53,8 +85,29 @@ pub fn read(numbers: [Size]) -> Outline {
 // This and the readers below it also return where the next thing starts. A count may be a lie, so
 // no room is reserved for it.
 fn read_moves(numbers: [Size], start: Size, count: Size) -> (List<Move>, Size) {
+  claim if succeeds { result.1 <= max(start, numbers.size) }
+  claim every written: List<Move> {
+    if written.size == count and has_at(numbers, start, moves_layout(written)) {
+      succeeds and result.0 == written and result.1 == start + moves_layout(written).size
+    }
+  }
+
   var moves = List<Move>(), at = start
-  for _ in 0..count {
+  for i in 0..count {
+    invariant every written: List<Move> {
+      if written.size == count and has_at(numbers, start, moves_layout(written)) {
+        moves == written[..i] and at == start + moves_layout(written[..i]).size
+      }
+    }
+
+    prove every written: List<Move> {
+      if written.size == count and has_at(numbers, start, moves_layout(written)) {
+        has_at(numbers, at, move_layout(written[i]))
+      }
+    } by {
+      has_each_move(numbers, start, written, i)
+    }
+
     (move, next) = read_move(numbers, at)
     moves.push(move)
     at = next
@@ -64,6 +117,13 @@ fn read_moves(numbers: [Size], start: Size, count: Size) -> (List<Move>, Size) {
 }
 
 fn read_move(numbers: [Size], at: Size) -> (Move, Size) {
+  claim if succeeds { at < result.1 <= numbers.size }
+  claim every written: Move {
+    if has_at(numbers, at, move_layout(written)) {
+      succeeds and result.0 == written and result.1 == at + move_layout(written).size
+    }
+  }
+
   first = number_at(numbers, at)
   second = number_at(numbers, at + 1)
   if first < first_step {
@@ -75,8 +135,28 @@ fn read_move(numbers: [Size], at: Size) -> (Move, Size) {
 }
 
 fn read_stops(numbers: [Size], start: Size, count: Size) -> (List<Stop>, Size) {
+  claim every written: List<Stop> {
+    if written.size == count and has_at(numbers, start, stops_layout(written)) {
+      succeeds and result.0 == written and result.1 == start + stops_layout(written).size
+    }
+  }
+
   var stops = List<Stop>(), at = start
-  for _ in 0..count {
+  for i in 0..count {
+    invariant every written: List<Stop> {
+      if written.size == count and has_at(numbers, start, stops_layout(written)) {
+        stops == written[..i] and at == start + stops_layout(written[..i]).size
+      }
+    }
+
+    prove every written: List<Stop> {
+      if written.size == count and has_at(numbers, start, stops_layout(written)) {
+        has_at(numbers, at, stop_layout(written[i]))
+      }
+    } by {
+      has_each_stop(numbers, start, written, i)
+    }
+
     (stop, next) = read_stop(numbers, at)
     stops.push(stop)
     at = next
@@ -86,11 +166,26 @@ fn read_stops(numbers: [Size], start: Size, count: Size) -> (List<Stop>, Size) {
 }
 
 fn read_stop(numbers: [Size], at: Size) -> (Stop, Size) {
+  claim if succeeds { at < result.1 <= numbers.size }
+  claim every written: Stop {
+    if has_at(numbers, at, stop_layout(written)) {
+      succeeds and result.0 == written and result.1 == at + stop_layout(written).size
+    }
+  }
+
   point = number_at(numbers, at)
   end = at + 2 + number_at(numbers, at + 1)
   if end > numbers.size { fail DecodeError.cut_short }
   letters = numbers[at + 2..end].map(letter_of)
-  (Stop { at: point, name: Text.from_chars(letters) }, end)
+  name = Text.from_chars(letters)
+  prove every written: Stop {
+    if has_at(numbers, at, stop_layout(written)) { name == written.name }
+  } by {
+    prove letters == written.name.chars.remaining()
+    name_comes_back(written.name)
+  }
+
+  (Stop { at: point, name }, end)
 }
 
 fn number_at(numbers: [Size], at: Size) -> Size { numbers.get(at) else fail DecodeError.cut_short }

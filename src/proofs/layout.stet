@@ -1,0 +1,79 @@
+// Why reading a layout gives back the outline that was written.
+part of layout
+
+import unicode
+
+// What `write` returns.
+spec fn layout(outline: Outline) -> [Int] {
+  [version, outline.moves.size]
+    + moves_layout(outline.moves)
+    + [outline.stops.size]
+    + stops_layout(outline.stops)
+}
+
+spec fn moves_layout(moves: [Move]) -> [Int] {
+  last = moves.last() else return []
+  moves_layout(moves[..moves.size - 1]) + move_layout(last)
+}
+
+spec fn move_layout(move: Move) -> [Int] {
+  match move {
+    :step(dx, dy) => [offset_number(dx) + first_step, offset_number(dy)]
+    :retrace(retrace) => [Int(retrace.direction), retrace.back, retrace.count]
+  }
+}
+
+spec fn stops_layout(stops: [Stop]) -> [Int] {
+  last = stops.last() else return []
+  stops_layout(stops[..stops.size - 1]) + stop_layout(last)
+}
+
+spec fn stop_layout(stop: Stop) -> [Int] {
+  letters = stop.name.chars.remaining()
+  [stop.at, letters.size] + letters.map(letter => letter_number(letter))
+}
+
+spec fn has_at(numbers: [Size], at: Int, part: [Int]) -> Bool {
+  0 <= at and at + part.size <= numbers.size and numbers[at..at + part.size] == part
+}
+
+spec fn has_parts(numbers: [Size], outline: Outline) -> Bool {
+  moves_end = 2 + moves_layout(outline.moves).size
+  numbers.size == moves_end + 1 + stops_layout(outline.stops).size
+    and numbers[0] == version
+    and numbers[1] == outline.moves.size
+    and has_at(numbers, 2, moves_layout(outline.moves))
+    and numbers[moves_end] == outline.stops.size
+    and has_at(numbers, moves_end + 1, stops_layout(outline.stops))
+}
+
+proof fn layout_has_parts(outline: Outline) {
+  claim every numbers: List<Size> {
+    if numbers == layout(outline) { has_parts(numbers, outline) }
+  }
+}
+
+proof fn has_each_move(numbers: [Size], start: Int, moves: [Move], i: Int) {
+  require 0 <= i < moves.size, has_at(numbers, start, moves_layout(moves))
+  claim has_at(numbers, start + moves_layout(moves[..i]).size, move_layout(moves[i]))
+
+  if i < moves.size - 1 { has_each_move(numbers, start, moves[..moves.size - 1], i) }
+}
+
+proof fn has_each_stop(numbers: [Size], start: Int, stops: [Stop], i: Int) {
+  require 0 <= i < stops.size, has_at(numbers, start, stops_layout(stops))
+  claim has_at(numbers, start + stops_layout(stops[..i]).size, stop_layout(stops[i]))
+
+  if i < stops.size - 1 { has_each_stop(numbers, start, stops[..stops.size - 1], i) }
+}
+
+proof fn name_comes_back(name: Str) {
+  claim Text.from_chars(name.chars.remaining()) == name
+
+  letters = name.char_list()
+  prove letters == name.chars.remaining()
+  rebuilt = Text.from_chars(letters)
+  prove utf8_chars(rebuilt) == utf8_chars(name)
+  unicode.utf8_round_trips_text(name)
+  unicode.utf8_round_trips_text(rebuilt)
+}
