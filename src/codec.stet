@@ -5,18 +5,26 @@ import ./errors { DecodeError }
 import ./folding { fold }
 import ./layout { Outline }
 import ./moves { unfold }
-import ./route { Route, misplaced_stop }
+import ./route { Route }
 
 pub fn write(route: Route) -> Text {
+  require route.is_sound()
+  claim every max_points: Size {
+    if route.points.size <= max_points { read(result, max_points) == route }
+  }
+
+  claim every byte in result.bytes { byte.is_letter() or byte.is_digit() }
+
   digits.write(layout.write(Outline { moves: fold(route.points), stops: route.stops }))
 }
 
 pub fn read(code: Str, max_points: Size) -> Route {
-  outline = layout.read(digits.read(code))
-  points = unfold(outline.moves, max_points)
-  if points.is_empty() or misplaced_stop(outline.stops, points.size) is not none {
-    fail DecodeError.malformed
-  }
+  claim never panics
+  claim terminates
+  claim if succeeds { result.is_sound() and result.points.size <= max_points }
 
-  Route { points, stops: outline.stops }
+  outline = layout.read(digits.read(code))
+  route = Route { points: unfold(outline.moves, max_points), stops: outline.stops }
+  if not route.is_sound() { fail DecodeError.malformed }
+  route
 }

@@ -26,10 +26,52 @@ pub fn Direction.advance(self, start: Size, distance: Size) -> Int {
   }
 }
 
+// Whether a move adds the points of `route` from `at` onward, given those before.
+pub spec fn Move.adds(self, route: [Point], at: Int) -> Bool {
+  if at < 0 or at + @point_count() > route.size { return false }
+  match self {
+    :step(dx, dy) => {
+      from = position(route[..at])
+      route[at].x == from.x + dx and route[at].y == from.y + dy
+    }
+    :retrace(retrace) => 1 <= retrace.back <= at
+      and repeats(route, at, at - retrace.back, retrace.direction, retrace.count)
+  }
+}
+
+// Whether `count` points from `at` onward repeat those that lead from `start`.
+pub spec fn repeats(route: [Point], at: Int, start: Int, direction: Direction, count: Int) -> Bool {
+  every i in at..at + count {
+    source = if direction is :forward { start + (i - at) } else { start - (i - at) }
+    0 <= source < i < route.size and route[i] == route[source]
+  }
+}
+
+pub spec fn total_points(moves: [Move]) -> Int { moves.sum(move => move.point_count()) }
+
+// Whether each move adds the next points of `route`.
+pub spec fn follow(moves: [Move], route: [Point]) -> Bool {
+  every i, move in moves { move.adds(route, total_points(moves[..i])) }
+}
+
 // Returns the points that the moves visit.
 pub fn unfold(moves: [Move], max_points: Size) -> List<Point> {
+  claim never panics
+  claim terminates
+  claim if succeeds { result.size <= max_points }
+  claim every route: List<Point> {
+    if follow(moves, route) and total_points(moves) == route.size <= max_points {
+      succeeds and result == route
+    }
+  }
+
   var points = List<Point>()
-  for move in moves {
+  for i, move in moves {
+    invariant points.size == total_points(moves[..i]) <= max_points
+    invariant every route: List<Point> {
+      if follow(moves, route) { points.size <= route.size and points == route[..points.size] }
+    }
+
     // This comes first, since a few characters can ask for more points than memory holds.
     if move.point_count() > max_points - points.size {
       fail DecodeError.too_many_points(max_points)
@@ -52,6 +94,13 @@ pub fn Move.point_count(self) -> Size {
 }
 
 fn add_step(edit points: List<Point>, dx: Offset, dy: Offset) {
+  claim if succeeds { points.size == old points.size + 1 }
+  claim every route: List<Point> {
+    if Move.step(dx, dy).adds(route, old points.size) and old points == route[..old points.size] {
+      succeeds and points == route[..points.size]
+    }
+  }
+
   from = position(points)
   x = Coordinate.of(from.x + dx) else fail DecodeError.malformed
   y = Coordinate.of(from.y + dy) else fail DecodeError.malformed
@@ -59,9 +108,25 @@ fn add_step(edit points: List<Point>, dx: Offset, dy: Offset) {
 }
 
 fn add_retrace(edit points: List<Point>, retrace: Retrace) {
+  claim if succeeds { points.size == old points.size + retrace.count }
+  claim every route: List<Point> {
+    if Move.retrace(retrace).adds(route, old points.size)
+        and old points == route[..old points.size] {
+      succeeds and points == route[..points.size]
+    }
+  }
+
   if not 1 <= retrace.back <= points.size { fail DecodeError.malformed }
   start = points.size - retrace.back
   for distance in 0..retrace.count {
+    invariant points.size == old points.size + distance
+    invariant every route: List<Point> {
+      if Move.retrace(retrace).adds(route, old points.size)
+          and old points == route[..old points.size] {
+        points == route[..points.size]
+      }
+    }
+
     point = points.get(retrace.direction.advance(start, distance)) else fail DecodeError.malformed
     points.push(point)
   }

@@ -27,9 +27,22 @@ pub data Route {
 // Returns the index of the first stop that's past the last point, or earlier than the stop before
 // it. Several stops may share a point.
 pub fn misplaced_stop(stops: [Stop], point_count: Size) -> Size? {
+  claim (result is none) == are_in_order(stops, point_count)
+
   for i, stop in stops {
     if stop.at >= point_count or (i > 0 and stop.at < stops[i - 1].at) { return i }
   }
 
   none
+}
+
+pub spec fn are_in_order(stops: [Stop], point_count: Int) -> Bool {
+  (every stop in stops { stop.at < point_count })
+    and every i in 1..stops.size { stops[i - 1].at <= stops[i].at }
+}
+
+pub fn Route.is_sound(self) -> Bool {
+  claim result == (@points.size > 0 and are_in_order(@stops, @points.size))
+
+  not @points.is_empty() and misplaced_stop(@stops, @points.size) is none
 }
