@@ -1,6 +1,38 @@
 // Measures how far a track strays from a straight leg, in exact integer arithmetic.
 
-import ./route { Point }
+import ./route { Point, are_rising }
+
+part proofs/geometry
+
+// How far along a leg something is.
+pub spec data Fraction { part: Int, whole: Int }
+
+// Whether some spot on the leg from a to b is within `reach` of p. This is the meaning of distance
+// in the claims, and shares nothing with the code.
+pub spec fn is_near(p: Point, a: Point, b: Point, reach: Int) -> Bool {
+  any along: Fraction { is_near_spot(p, a, b, along, reach) }
+}
+
+// Both sides of the comparison are multiplied by `whole`, to keep them exact.
+pub spec fn is_near_spot(p: Point, a: Point, b: Point, along: Fraction, reach: Int) -> Bool {
+  dx = along.whole * (p.x - a.x) - along.part * (b.x - a.x)
+  dy = along.whole * (p.y - a.y) - along.part * (b.y - a.y)
+  0 <= along.part <= along.whole
+    and along.whole > 0
+    and reach >= 0
+    and dx * dx + dy * dy <= reach * reach * along.whole * along.whole
+}
+
+// Whether each point of the track is within `reach` of the leg that replaces it.
+pub spec fn legs_are_near(track: [Point], kept: [Size], reach: Int) -> Bool {
+  require are_rising(kept, track.size)
+
+  every leg in 1..kept.size {
+    every i in kept[leg - 1]..=kept[leg] {
+      is_near(track[i], track[kept[leg - 1]], track[kept[leg]], reach)
+    }
+  }
+}
 
 pub type Square = Int where it >= 0
 
@@ -14,10 +46,19 @@ pub data Farthest {
 // they're all on the leg, it returns `from`.
 pub fn farthest(track: [Point], from: Size, to: Size) -> Farthest {
   require from <= to < track.size
+  claim from <= result.at <= to
+  claim every square: Int {
+    if square >= 0 {
+      (result.square <= square) == leg_is_within(track, from, to, square)
+    }
+  }
 
   (a, b) = (track[from], track[to])
   var at = from, largest: i128 = 0
   for i in from + 1..to {
+    invariant from <= at <= to and largest == scaled_square(track[at], a, b)
+    invariant every j in from..min(i, to) { scaled_square(track[j], a, b) <= largest }
+
     scaled = scaled_square(track[i], a, b)
     if scaled > largest { (at, largest) = (i, scaled) }
   }
@@ -44,8 +85,22 @@ fn square_between(a: Point, b: Point) -> Square {
 // The greatest distance from a point of the track to the leg that replaces it, rounded up, if only
 // the points at the indexes `kept` remain.
 pub fn deviation(track: [Point], kept: [Size]) -> Size {
+  proved require are_rising(kept, track.size)
+  claim legs_are_near(track, kept, result) by { legs_near_by_squares(track, kept, result) }
+
+  // It's the least such number.
+  claim if result > 0 { not legs_are_near(track, kept, result - 1) } by {
+    legs_near_by_squares(track, kept, max(result - 1, 0))
+  }
+
   var worst: Square = 0
   for leg in 1..kept.size {
+    invariant every square: Int {
+      if square >= 0 {
+        (worst <= square) == legs_are_within(track, kept, leg, square)
+      }
+    }
+
     worst = max(worst, farthest(track, kept[leg - 1], kept[leg]).square)
   }
 

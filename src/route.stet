@@ -46,3 +46,9 @@ pub fn Route.is_sound(self) -> Bool {
 
   not @points.is_empty() and misplaced_stop(@stops, @points.size) is none
 }
+
+// Whether these are indexes of a track of that size, each greater than the last.
+pub spec fn are_rising(indexes: [Size], track_size: Int) -> Bool {
+  (every at in indexes { at < track_size })
+    and every i in 1..indexes.size { indexes[i - 1] < indexes[i] }
+}

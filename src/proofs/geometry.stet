@@ -1,0 +1,142 @@
+// Why comparing scaled squares is the same as looking for a near spot on the leg.
+part of geometry
+
+spec fn leg_is_within(track: [Point], from: Int, to: Int, square: Int) -> Bool {
+  require 0 <= from <= to < track.size
+
+  every i in from..=to {
+    scaled_square(track[i], track[from], track[to]) <= square * scale(track[from], track[to])
+  }
+}
+
+spec fn legs_are_within(track: [Point], kept: [Size], end: Int, square: Int) -> Bool {
+  require are_rising(kept, track.size)
+
+  every leg in 1..min(end, kept.size) { leg_is_within(track, kept[leg - 1], kept[leg], square) }
+}
+
+proof fn legs_near_by_squares(track: [Point], kept: [Size], reach: Int) {
+  require are_rising(kept, track.size), reach >= 0
+  claim legs_are_near(track, kept, reach) == legs_are_within(track, kept, kept.size, reach * reach)
+
+  prove every p: Point, a: Point, b: Point {
+    is_near(p, a, b, reach) == (scaled_square(p, a, b) <= reach * reach * scale(a, b))
+  } by {
+    near_by_square(p, a, b, reach)
+  }
+}
+
+proof fn near_by_square(p: Point, a: Point, b: Point, reach: Int) {
+  require reach >= 0
+  claim is_near(p, a, b, reach) == (scaled_square(p, a, b) <= reach * reach * scale(a, b))
+
+  corner = corner_of(p, a, b)
+  corner_is_measured(p, a, b, reach * reach)
+  if corner.is_within(reach * reach) {
+    nearest_is_within(corner, reach * reach)
+    corner_gives_gap(p, a, b, corner.nearest(), reach)
+    prove is_near_spot(p, a, b, corner.nearest(), reach)
+  } else {
+    prove every along: Fraction { not is_near_spot(p, a, b, along, reach) } by {
+      corner_gives_gap(p, a, b, along, reach)
+      if corner.spot_is_within(along, reach * reach) {
+        none_is_nearer(corner, along, reach * reach)
+      }
+    }
+  }
+}
+
+// All that matters of the lines from a to p and from a to b: the squares of their lengths, and
+// their dot product. The algebra below is done on these three numbers.
+spec data Corner { point: Int, leg: Int, dot: Int }
+
+spec fn corner_of(p: Point, a: Point, b: Point) -> Corner {
+  Corner {
+    point: (p.x - a.x) * (p.x - a.x) + (p.y - a.y) * (p.y - a.y),
+    leg: (b.x - a.x) * (b.x - a.x) + (b.y - a.y) * (b.y - a.y),
+    dot: (p.x - a.x) * (b.x - a.x) + (p.y - a.y) * (b.y - a.y),
+  }
+}
+
+spec fn Corner.is_within(self, square: Int) -> Bool {
+  if @dot <= 0 { return @point <= square }
+  if @dot >= @leg { return @point - 2 * @dot + @leg <= square }
+  @point * @leg - @dot * @dot <= square * @leg
+}
+
+spec fn Corner.gap(self, along: Fraction) -> Int {
+  Fraction { part, whole } = along
+  whole * whole * @point - 2 * whole * part * @dot + part * part * @leg
+}
+
+spec fn Corner.spot_is_within(self, along: Fraction, square: Int) -> Bool {
+  0 <= along.part <= along.whole
+    and along.whole > 0
+    and @gap(along) <= square * along.whole * along.whole
+}
+
+spec fn Corner.nearest(self) -> Fraction {
+  if @dot <= 0 { return Fraction { part: 0, whole: 1 } }
+  if @dot >= @leg { return Fraction { part: 1, whole: 1 } }
+  Fraction { part: @dot, whole: @leg }
+}
+
+proof fn corner_is_measured(p: Point, a: Point, b: Point, square: Int) {
+  claim corner_of(p, a, b).is_within(square) == (scaled_square(p, a, b) <= square * scale(a, b))
+  claim corner_of(p, a, b).leg >= 0
+
+  corner = corner_of(p, a, b)
+  across = (p.x - a.x) * (b.y - a.y) - (p.y - a.y) * (b.x - a.x)
+  prove square_between(p, a) == corner.point and square_between(a, b) == corner.leg
+  prove square_between(p, b) == corner.point - 2 * corner.dot + corner.leg
+  prove across * across == corner.point * corner.leg - corner.dot * corner.dot
+  factor_cancels(square_between(p, a), square, scale(a, b))
+  factor_cancels(square_between(p, b), square, scale(a, b))
+}
+
+proof fn corner_gives_gap(p: Point, a: Point, b: Point, along: Fraction, reach: Int) {
+  require reach >= 0
+  claim is_near_spot(p, a, b, along, reach)
+    == corner_of(p, a, b).spot_is_within(along, reach * reach)
+
+  dx = along.whole * (p.x - a.x) - along.part * (b.x - a.x)
+  dy = along.whole * (p.y - a.y) - along.part * (b.y - a.y)
+  prove dx * dx + dy * dy == corner_of(p, a, b).gap(along)
+}
+
+proof fn nearest_is_within(corner: Corner, square: Int) {
+  require corner.is_within(square)
+  claim corner.spot_is_within(corner.nearest(), square)
+
+  Corner { point, leg, dot } = corner
+  if 0 < dot < leg { factor_cancels(point * leg - dot * dot, square * leg, leg) }
+}
+
+proof fn none_is_nearer(corner: Corner, along: Fraction, square: Int) {
+  require corner.leg >= 0, corner.spot_is_within(along, square)
+  claim corner.is_within(square)
+
+  Corner { point, leg, dot } = corner
+  Fraction { part, whole } = along
+  gap = corner.gap(along)
+  if dot <= 0 {
+    mul_nonnegative(whole * part, -dot)
+    mul_nonnegative(part * part, leg)
+    factor_cancels(point, square, whole * whole)
+  } else if dot >= leg {
+    prove 2 * whole * dot >= (whole + part) * leg
+    mul_nonnegative(whole - part, 2 * whole * dot - (whole + part) * leg)
+    prove gap >= (point - 2 * dot + leg) * whole * whole
+    factor_cancels(point - 2 * dot + leg, square, whole * whole)
+  } else {
+    miss = whole * dot - part * leg
+    prove gap * leg == (point * leg - dot * dot) * whole * whole + miss * miss
+    factor_cancels(gap, square * whole * whole, leg)
+    factor_cancels(point * leg - dot * dot, square * leg, whole * whole)
+  }
+}
+
+proof fn factor_cancels(a: Int, b: Int, factor: Int) {
+  require factor > 0
+  claim (a * factor <= b * factor) == (a <= b)
+}
