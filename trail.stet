@@ -2,10 +2,10 @@
 
 import ./src/codec
 import ./src/errors { DecodeError, EncodeError }
-import ./src/geometry { deviation }
+import ./src/geometry { Fraction, deviation, is_near, is_near_spot, legs_are_near }
 import ./src/ranking { rank }
-import ./src/route { Point, Route, Stop, misplaced_stop }
-import ./src/thinning { kept_indexes, route_through }
+import ./src/route { Point, Route, Stop, are_in_order, are_rising, misplaced_stop }
+import ./src/thinning { has_required, keeps_required, kept_indexes, route_through }
 
 pub data Encoded {
   // ASCII letters and digits, and no more of them than the limit.
@@ -18,6 +18,31 @@ pub data Encoded {
 // Encodes a track and its stops in at most `limit` characters. If the whole track won't fit, the
 // points that matter least to its shape are dropped, but never the start, the finish or a stop.
 export fn encode(track: [Point], stops: [Stop], limit: Size) -> Encoded fails EncodeError {
+  // **It fits a link.**
+  claim if succeeds { result.code.size <= limit }
+  claim if succeeds {
+    every byte in result.code.bytes { byte.is_letter() or byte.is_digit() }
+  }
+
+  // **The start, the finish and the stops survive, and no point is farther off than reported.**
+  claim if succeeds {
+    every max_points: Size {
+      if max_points >= track.size {
+        route = decode(result.code, max_points)
+        has_required(route, track, stops)
+          and every point in track { is_near_route(point, route.points, result.deviation) }
+      }
+    }
+  }
+
+  // **A valid hike is refused exactly when its required points won't fit.**
+  claim if track.size > 0 and are_in_order(stops, track.size) {
+    needed = code_through(track, stops, kept_indexes(track, stops, [])).size
+    if needed > limit { fails :too_long(size) and size == needed } else { succeeds }
+  } else {
+    fails :empty_track | :misplaced_stop(_)
+  }
+
   if track.is_empty() { fail :empty_track }
   if misplaced_stop(stops, track.size) is some(index) { fail :misplaced_stop(index) }
 
@@ -26,18 +51,31 @@ export fn encode(track: [Point], stops: [Stop], limit: Size) -> Encoded fails En
   if needed > limit { fail :too_long(needed) }
 
   kept = most_that_fit(track, stops, required, limit)
-  Encoded { code: code_through(track, stops, kept), deviation: deviation(track, kept) }
+  encoded = Encoded { code: code_through(track, stops, kept), deviation: deviation(track, kept) }
+  proof route_is_near(track, kept, encoded.deviation)
+  encoded
 }
 
 // Decodes a code from anyone. A short code can hold any number of laps, so `max_points` bounds the
 // time and memory that this takes. Pass the size of the longest track that you'd encode.
 export fn decode(code: Str, max_points: Size) -> Route fails DecodeError {
+  // **Any code is safe to decode.**
+  claim never panics
+  claim terminates
+  claim if succeeds { 1 <= result.points.size <= max_points }
+  claim if succeeds { are_in_order(result.stops, result.points.size) }
+
   codec.read(code, max_points)
 }
 
 // Returns the indexes of the points to keep, given that the required ones fit.
 fn most_that_fit(track: [Point], stops: [Stop], required: [Size], limit: Size) -> List<Size> {
+  proved require are_in_order(stops, track.size), keeps_required(track, stops, required)
+  proved require code_through(track, stops, required).size <= limit
+  claim keeps_required(track, stops, result) and code_through(track, stops, result).size <= limit
+
   all: List<Size> = List.filled_by(track.size, at => at)
+  prove every stop in stops { all[stop.at] == stop.at }
   if code_through(track, stops, all).size <= limit { return all }
 
   // The first step to a place takes at least two characters.
@@ -47,6 +85,8 @@ fn most_that_fit(track: [Point], stops: [Stop], required: [Size], limit: Size) -
   // later cut that fits, but it only returns one that it has tried.
   var best = copy required, low = 0, high = ranking.cuts.size
   while low < high {
+    invariant keeps_required(track, stops, best) and code_through(track, stops, best).size <= limit
+
     middle = (low + high) / 2
     kept = kept_indexes(track, stops, ranking.order[..ranking.cuts[middle]])
     if code_through(track, stops, kept).size <= limit {
@@ -61,5 +101,30 @@ fn most_that_fit(track: [Point], stops: [Stop], required: [Size], limit: Size) -
 }
 
 fn code_through(track: [Point], stops: [Stop], kept: [Size]) -> Text {
+  proved require are_in_order(stops, track.size), keeps_required(track, stops, kept)
+
   codec.write(route_through(track, stops, kept))
+}
+
+// Whether a point is within `reach` of one of a route's legs, or of its start if it has no legs.
+spec fn is_near_route(point: Point, route: [Point], reach: Int) -> Bool {
+  any i in 0..route.size { is_near(point, route[max(i - 1, 0)], route[i], reach) }
+}
+
+proof fn route_is_near(track: [Point], kept: [Size], reach: Size) {
+  require keeps_required(track, [], kept), legs_are_near(track, kept, reach)
+  claim every point in track { is_near_route(point, kept.map(at => track[at]), reach) }
+  claim kept.size <= track.size
+
+  route = kept.map(at => track[at])
+  prove every at, point in track { is_near_route(point, route, reach) } by {
+    leg = kept.find_where(index => index >= at) else 0
+    if leg == 0 {
+      prove is_near_spot(point, route[0], route[0], Fraction { part: 0, whole: 1 }, reach)
+    } else {
+      prove kept[leg - 1] <= at <= kept[leg]
+    }
+
+    prove is_near(point, route[max(leg - 1, 0)], route[leg], reach)
+  }
 }

@@ -1,18 +1,51 @@
 // Makes a route from some of a track's points. The required ones stay, whatever else is chosen.
 
-import ./route { Point, Route, Stop }
+import ./route { Point, Route, Stop, are_in_order, are_rising }
+
+// Whether these indexes rise from the start to the finish, and include every stop's.
+pub spec fn keeps_required(track: [Point], stops: [Stop], kept: [Size]) -> Bool {
+  are_rising(kept, track.size)
+    and kept.first() == 0
+    and kept.last() == track.size - 1
+    and every stop in stops { kept.has(stop.at) }
+}
+
+// Whether a route has the track's start, finish and stops, in order and at their exact coordinates.
+pub spec fn has_required(route: Route, track: [Point], stops: [Stop]) -> Bool {
+  route.points.first() == track.first()
+    and route.points.last() == track.last()
+    and route.stops.size == stops.size
+    and are_in_order(route.stops, route.points.size)
+    and every i, stop in stops {
+      route.stops[i].name == stop.name and route.points.get(route.stops[i].at) == track.get(stop.at)
+    }
+}
 
 // Returns the indexes of the start, the finish, the stops and the extras, rising. An extra that
 // would only repeat the place of its neighbor is left out.
 pub fn kept_indexes(track: [Point], stops: [Stop], extras: [Size]) -> List<Size> {
-  var is_required = List.filled(track.size, false), is_extra = List.filled(track.size, false)
+  proved require track.size > 0, are_in_order(stops, track.size)
+  claim keeps_required(track, stops, result)
+  claim every at in result {
+    at == 0 or at == track.size - 1 or (any stop in stops { stop.at == at }) or extras.has(at)
+  }
+
+  var is_required = marks(track.size, stops.map(stop => stop.at))
   is_required[0] = true
   is_required[track.size - 1] = true
-  for stop in stops { is_required[stop.at] = true }
-  for at in extras { is_extra[at] = true }
+  is_extra = marks(track.size, extras)
+  prove every stop in stops { is_required[stop.at] }
 
   var kept: List<Size> = [0]
   for at in 1..track.size {
+    invariant are_rising(kept, at) and kept.first() == 0
+    invariant every i in 0..at {
+      if is_required[i] { kept.has(i) }
+    }
+
+    invariant every i in kept { is_required[i] or is_extra[i] }
+    invariant if is_required[at - 1] { kept.last() == at - 1 }
+
     last = kept[kept.size - 1]
     is_repeat = track[at] == track[last]
     if is_required[at] {
@@ -26,8 +59,25 @@ pub fn kept_indexes(track: [Point], stops: [Stop], extras: [Size]) -> List<Size>
   kept
 }
 
-// The route through the points at the indexes `kept`, which have to include every stop's.
+fn marks(size: Size, indexes: [Size]) -> List<Bool> {
+  claim result.size == size and every at in 0..size { result[at] == indexes.has(at) }
+
+  var is_marked = List.filled(size, false)
+  for i, index in indexes {
+    invariant every at in 0..size { is_marked[at] == indexes[..i].has(at) }
+
+    is_marked[index] = true
+  }
+
+  is_marked
+}
+
+// The route through the points at the indexes `kept`.
 pub fn route_through(track: [Point], stops: [Stop], kept: [Size]) -> Route {
+  proved require are_in_order(stops, track.size), keeps_required(track, stops, kept)
+  claim result.points == kept.map(at => track[at])
+  claim has_required(result, track, stops)
+
   Route {
     points: kept.map(at => track[at]),
     stops: stops.map(stop => Stop {
