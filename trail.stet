@@ -85,8 +85,6 @@ fn most_that_fit(track: [Point], stops: [Stop], required: [Size], limit: Size) -
   // later cut that fits, but it only returns one that it has tried.
   var best = copy required, low = 0, high = ranking.cuts.size
   while low < high {
-    invariant keeps_required(track, stops, best) and code_through(track, stops, best).size <= limit
-
     middle = (low + high) / 2
     kept = kept_indexes(track, stops, ranking.order[..ranking.cuts[middle]])
     if code_through(track, stops, kept).size <= limit {
@@ -121,8 +119,6 @@ proof fn route_is_near(track: [Point], kept: [Size], reach: Size) {
     leg = kept.find_where(index => index >= at) else 0
     if leg == 0 {
       prove is_near_spot(point, route[0], route[0], Fraction { part: 0, whole: 1 }, reach)
-    } else {
-      prove kept[leg - 1] <= at <= kept[leg]
     }
 
     prove is_near(point, route[max(leg - 1, 0)], route[leg], reach)

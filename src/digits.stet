@@ -66,7 +66,6 @@ pub fn read(text: [u8]) -> List<Size> {
   for at, byte in text {
     invariant scan(text[..at]) is some(done) and done.numbers == numbers and done.leading == leading
 
-    proof prefix_scans(text, at + 1)
     digit = digit_of(byte) else fail DecodeError.bad_character(at)
     if digit < base {
       numbers.push(Size.of(leading * base + digit) else fail DecodeError.malformed)

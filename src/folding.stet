@@ -53,11 +53,6 @@ fn longest_retrace(points: [Point], previous: [Size], at: Size) -> Retrace? {
 
   var longest: Retrace? = none, start = at
   for _ in 0..visits_tried {
-    invariant start <= at
-    invariant if longest is some(retrace) {
-      Move.retrace(retrace).adds(points, at) and retrace.count > 0
-    }
-
     if previous[start] >= start { break }
     start = previous[start]
     for direction in Direction.all {

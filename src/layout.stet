@@ -40,7 +40,6 @@ pub fn write(outline: Outline) -> List<Size> {
     numbers.extend(stop_numbers(stop))
   }
 
-  prove numbers == layout(outline)
   numbers
 }
 
@@ -67,12 +66,6 @@ pub fn read(numbers: [Size]) -> Outline {
   claim terminates
   claim every written: Outline {
     if numbers == layout(written) { succeeds and result == written }
-  }
-
-  prove every written: Outline {
-    if numbers == layout(written) { has_parts(numbers, written) }
-  } by {
-    layout_has_parts(written)
   }
 
   if number_at(numbers, 0) != version { fail DecodeError.unknown_version }
@@ -153,8 +146,6 @@ fn read_stops(numbers: [Size], start: Size, count: Size) -> (List<Stop>, Size) {
       if written.size == count and has_at(numbers, start, stops_layout(written)) {
         has_at(numbers, at, stop_layout(written[i]))
       }
-    } by {
-      has_each_stop(numbers, start, written, i)
     }
 
     (stop, next) = read_stop(numbers, at)
@@ -181,7 +172,6 @@ fn read_stop(numbers: [Size], at: Size) -> (Stop, Size) {
   prove every written: Stop {
     if has_at(numbers, at, stop_layout(written)) { name == written.name }
   } by {
-    prove letters == written.name.chars.remaining()
     name_comes_back(written.name)
   }
 

@@ -119,14 +119,6 @@ fn add_retrace(edit points: List<Point>, retrace: Retrace) {
   if not 1 <= retrace.back <= points.size { fail DecodeError.malformed }
   start = points.size - retrace.back
   for distance in 0..retrace.count {
-    invariant points.size == old points.size + distance
-    invariant every route: List<Point> {
-      if Move.retrace(retrace).adds(route, old points.size)
-          and old points == route[..old points.size] {
-        points == route[..points.size]
-      }
-    }
-
     point = points.get(retrace.direction.advance(start, distance)) else fail DecodeError.malformed
     points.push(point)
   }

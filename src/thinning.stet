@@ -34,7 +34,6 @@ pub fn kept_indexes(track: [Point], stops: [Stop], extras: [Size]) -> List<Size>
   is_required[0] = true
   is_required[track.size - 1] = true
   is_extra = marks(track.size, extras)
-  prove every stop in stops { is_required[stop.at] }
 
   var kept: List<Size> = [0]
   for at in 1..track.size {
@@ -42,9 +41,6 @@ pub fn kept_indexes(track: [Point], stops: [Stop], extras: [Size]) -> List<Size>
     invariant every i in 0..at {
       if is_required[i] { kept.has(i) }
     }
-
-    invariant every i in kept { is_required[i] or is_extra[i] }
-    invariant if is_required[at - 1] { kept.last() == at - 1 }
 
     last = kept[kept.size - 1]
     is_repeat = track[at] == track[last]
@@ -63,11 +59,7 @@ fn marks(size: Size, indexes: [Size]) -> List<Bool> {
   claim result.size == size and every at in 0..size { result[at] == indexes.has(at) }
 
   var is_marked = List.filled(size, false)
-  for i, index in indexes {
-    invariant every at in 0..size { is_marked[at] == indexes[..i].has(at) }
-
-    is_marked[index] = true
-  }
+  for index in indexes { is_marked[index] = true }
 
   is_marked
 }

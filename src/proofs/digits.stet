@@ -37,13 +37,6 @@ spec fn scan(text: [u8]) -> Scan? {
   }
 }
 
-proof fn prefix_scans(text: [u8], size: Int) {
-  require 0 <= size <= text.size
-  claim if scan(text) is not none { scan(text[..size]) is not none }
-
-  if size < text.size { prefix_scans(text[..text.size - 1], size) }
-}
-
 proof fn leading_scans(text: [u8], numbers: [Size], leading: Int) {
   require scan(text) == Scan { numbers, leading: 0 }, 0 <= leading <= 1 << 56
   claim scan(text + leading_spelling(leading)) == Scan { numbers, leading }

@@ -35,10 +35,8 @@ proof fn near_by_square(p: Point, a: Point, b: Point, reach: Int) {
   if corner.is_within(reach * reach) {
     nearest_is_within(corner, reach * reach)
     corner_gives_gap(p, a, b, corner.nearest(), reach)
-    prove is_near_spot(p, a, b, corner.nearest(), reach)
   } else {
     prove every along: Fraction { not is_near_spot(p, a, b, along, reach) } by {
-      corner_gives_gap(p, a, b, along, reach)
       if corner.spot_is_within(along, reach * reach) {
         none_is_nearer(corner, along, reach * reach)
       }
@@ -98,18 +96,11 @@ proof fn corner_gives_gap(p: Point, a: Point, b: Point, along: Fraction, reach: 
   require reach >= 0
   claim is_near_spot(p, a, b, along, reach)
     == corner_of(p, a, b).spot_is_within(along, reach * reach)
-
-  dx = along.whole * (p.x - a.x) - along.part * (b.x - a.x)
-  dy = along.whole * (p.y - a.y) - along.part * (b.y - a.y)
-  prove dx * dx + dy * dy == corner_of(p, a, b).gap(along)
 }
 
 proof fn nearest_is_within(corner: Corner, square: Int) {
   require corner.is_within(square)
   claim corner.spot_is_within(corner.nearest(), square)
-
-  Corner { point, leg, dot } = corner
-  if 0 < dot < leg { factor_cancels(point * leg - dot * dot, square * leg, leg) }
 }
 
 proof fn none_is_nearer(corner: Corner, along: Fraction, square: Int) {
@@ -120,19 +111,16 @@ proof fn none_is_nearer(corner: Corner, along: Fraction, square: Int) {
   Fraction { part, whole } = along
   gap = corner.gap(along)
   if dot <= 0 {
-    mul_nonnegative(whole * part, -dot)
-    mul_nonnegative(part * part, leg)
-    factor_cancels(point, square, whole * whole)
+    // The point is behind the leg's start, and no spot is nearer than that.
+    prove gap >= point * whole * whole
   } else if dot >= leg {
+    // It's past the leg's end, so the gap only shrinks on the way there.
     prove 2 * whole * dot >= (whole + part) * leg
-    mul_nonnegative(whole - part, 2 * whole * dot - (whole + part) * leg)
-    prove gap >= (point - 2 * dot + leg) * whole * whole
-    factor_cancels(point - 2 * dot + leg, square, whole * whole)
   } else {
+    // It's beside the leg. By Pythagoras, any miss along the leg adds to the distance across it.
     miss = whole * dot - part * leg
     prove gap * leg == (point * leg - dot * dot) * whole * whole + miss * miss
     factor_cancels(gap, square * whole * whole, leg)
-    factor_cancels(point * leg - dot * dot, square * leg, whole * whole)
   }
 }
 

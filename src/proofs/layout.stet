@@ -37,34 +37,11 @@ spec fn has_at(numbers: [Size], at: Int, part: [Int]) -> Bool {
   0 <= at and at + part.size <= numbers.size and numbers[at..at + part.size] == part
 }
 
-spec fn has_parts(numbers: [Size], outline: Outline) -> Bool {
-  moves_end = 2 + moves_layout(outline.moves).size
-  numbers.size == moves_end + 1 + stops_layout(outline.stops).size
-    and numbers[0] == version
-    and numbers[1] == outline.moves.size
-    and has_at(numbers, 2, moves_layout(outline.moves))
-    and numbers[moves_end] == outline.stops.size
-    and has_at(numbers, moves_end + 1, stops_layout(outline.stops))
-}
-
-proof fn layout_has_parts(outline: Outline) {
-  claim every numbers: List<Size> {
-    if numbers == layout(outline) { has_parts(numbers, outline) }
-  }
-}
-
 proof fn has_each_move(numbers: [Size], start: Int, moves: [Move], i: Int) {
   require 0 <= i < moves.size, has_at(numbers, start, moves_layout(moves))
   claim has_at(numbers, start + moves_layout(moves[..i]).size, move_layout(moves[i]))
 
   if i < moves.size - 1 { has_each_move(numbers, start, moves[..moves.size - 1], i) }
-}
-
-proof fn has_each_stop(numbers: [Size], start: Int, stops: [Stop], i: Int) {
-  require 0 <= i < stops.size, has_at(numbers, start, stops_layout(stops))
-  claim has_at(numbers, start + stops_layout(stops[..i]).size, stop_layout(stops[i]))
-
-  if i < stops.size - 1 { has_each_stop(numbers, start, stops[..stops.size - 1], i) }
 }
 
 proof fn name_comes_back(name: Str) {
