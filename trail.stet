@@ -3,7 +3,7 @@
 import ./src/codec
 import ./src/errors { DecodeError, EncodeError }
 import ./src/geometry { Fraction, deviation, is_near, is_near_spot, legs_are_near }
-import ./src/ranking { rank }
+import ./src/ranking { Grouping, rank }
 import ./src/route { Point, Route, Stop, are_in_order, are_rising, misplaced_stop }
 import ./src/thinning { has_required, keeps_required, kept_indexes, route_through }
 
@@ -78,8 +78,27 @@ fn most_that_fit(track: [Point], stops: [Stop], required: [Size], limit: Size) -
   prove every stop in stops { all[stop.at] == stop.at }
   if code_through(track, stops, all).size <= limit { return all }
 
+  // Keeping every visit to a place lets retraced stretches fold. But where a hiker has milled
+  // about, those visits can crowd out the rest of the hike, so the other way is tried too.
+  by_place = best_cut(track, stops, required, limit, :by_place)
+  by_visit = best_cut(track, stops, required, limit, :by_visit)
+  if deviation(track, by_visit) < deviation(track, by_place) { by_visit } else { by_place }
+}
+
+// Returns the required points, and as many of the highest ranked as fit.
+fn best_cut(
+  track: [Point],
+  stops: [Stop],
+  required: [Size],
+  limit: Size,
+  grouping: Grouping,
+) -> List<Size> {
+  proved require are_in_order(stops, track.size), keeps_required(track, stops, required)
+  proved require code_through(track, stops, required).size <= limit
+  claim keeps_required(track, stops, result) and code_through(track, stops, result).size <= limit
+
   // The first step to a place takes at least two characters.
-  ranking = rank(track, required, max_places: limit / 2)
+  ranking = rank(track, required, grouping, max_groups: limit / 2)
 
   // A binary search. An added point can shorten a code by completing a retrace, so this may miss a
   // later cut that fits, but it only returns one that it has tried.

@@ -1,3 +1,4 @@
+import random
 import ./src/digits
 import ./src/helpers { Place, distance_to_leg, float_error, path, tour }
 
@@ -74,6 +75,18 @@ test "a thinned way back still folds" {
   points = decode(both_ways.code, track.size).points
   expect points == points.reversed()
   expect 0 < both_ways.deviation <= one_way.deviation
+}
+
+test "milling about between the stops doesn't crowd out the hike" {
+  var rng = random.new(1)
+  car_park = List.filled_by(300, _ => Point { x: rng.below(2), y: rng.below(2) })
+  stops = [(1, 0), (0, 1), (1, 1)].map(((x, y)) => Stop {
+    at: car_park.find(Point { x, y }) else panic("300 tries reach each corner"),
+    name: "car",
+  })
+
+  track = car_park + ridge[1..]
+  expect encode(track, stops.sorted_by(stop => stop.at), 70).deviation <= 2
 }
 
 // Checks a hike against the spec's words, knowing nothing of how the points are chosen.

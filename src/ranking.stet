@@ -1,12 +1,18 @@
 // Ranks a track's points by how much they matter to its shape.
 //
 // This is the Douglas–Peucker order: starting from the required points, the one that matters most
-// is the one that's farthest from its leg. But all the visits to a place get one rank, so a stretch
-// that's retraced loses the same points each time, and still folds.
+// is the one that's farthest from its leg.
 
 import ./geometry { Farthest, Square, farthest }
 import ./route { Point }
 import ./visits { previous_visits }
+
+pub type Grouping =
+  // All the visits to a place get one rank, so a stretch that's retraced loses the same points each
+  // time, and still folds.
+  | by_place
+  // Each point of the track is ranked alone.
+  | by_visit
 
 pub data Ranking {
   // Indexes into the track, with the most important first.
@@ -16,10 +22,14 @@ pub data Ranking {
   cuts: List<Size>,
 }
 
-// Ranks the points of up to `max_places` more places. Those that change nothing are left out.
+// Ranks up to `max_groups` groups of points. Those that change nothing are left out.
 // `required` has to rise from the track's first index to its last.
-pub fn rank(track: [Point], required: [Size], max_places: Size) -> Ranking {
-  previous = previous_visits(track)
+pub fn rank(track: [Point], required: [Size], grouping: Grouping, max_groups: Size) -> Ranking {
+  previous: List<Size> = match grouping {
+    :by_place => previous_visits(track)
+    :by_visit => List.filled_by(track.size, at => at)  // Each point is alone in its ring.
+  }
+
   var sketch = Sketch { is_kept: List.filled(track.size, false) }
   sketch.keep(track, required)
 
@@ -27,7 +37,7 @@ pub fn rank(track: [Point], required: [Size], max_places: Size) -> Ranking {
   var order = required.flat_map(at => sketch.other_visits(previous, at)), cuts = List<Size>()
   sketch.keep(track, order)
 
-  for _ in 0..=max_places {
+  for _ in 0..=max_groups {
     worst = sketch.worst()
     square = worst?.square else 0
     if square <= least_square {
