@@ -107,6 +107,9 @@ fn expect_promises(track: [Point], stop_picks: [u8], limit: Size) {
   expect encoded.code.size <= limit
   expect encoded.code.bytes.all(byte => byte.is_letter() or byte.is_digit())
 
+  expect decode(encoded.code[..limit % encoded.code.size], track.size) fails :cut_short
+  expect decode(encoded.code[..encoded.code.size - 1], track.size) fails :cut_short
+
   Route { points, stops: decoded_stops } = decode(encoded.code, track.size)
   expect points.first() == track.first() and points.last() == track.last()
   expect decoded_stops.map(stop => (stop.name, points[stop.at]))
