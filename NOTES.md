@@ -12,3 +12,13 @@
 4. My hike is refused for length when its start, finish and stops alone won't fit, and only then.
 5. No link that a stranger sends can crash the server, hang it or fill its memory.
 6. A link that was cut short is refused, and never shown as a shorter hike.
+
+## Other rules
+- A track that fits is kept whole, with its repeated points. Otherwise points that lie on their leg are dropped, and a pause keeps one point, even if that leaves room.
+- A point is left out, even with room for it, if it would make the deviation worse and the points that would mend that don't fit. So a code may be well under its limit.
+- The choice of points is greedy, so another choice of the same length may have a smaller deviation.
+- A stretch folds if it repeats earlier points exactly, in either direction, and the reference is shorter than its steps. Only the latest 32 visits to its first point are searched.
+- Names count toward the limit, and are never shortened. Any text is a name, even an empty one, and several stops may share a point.
+- A track of one point is a hike. Stops that are out of order are refused, and not sorted.
+- A code has no checksum, so one with a changed character may decode to another route.
+- A code begins with its version, and codes that were already sent have to keep their meaning.
