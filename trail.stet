@@ -140,6 +140,7 @@ proof fn route_is_near(track: [Point], kept: [Size], reach: Size) {
       prove is_near_spot(point, route[0], route[0], Fraction { part: 0, whole: 1 }, reach)
     }
 
+    // The leg that ends at the next kept point is the one that replaced this point.
     prove is_near(point, route[max(leg - 1, 0)], route[leg], reach)
   }
 }
