@@ -4,6 +4,7 @@
 - **What is the grid?** The spec doesn't say. Here it's flat, with whole coordinates from -1,000,000,000 to 1,000,000,000, so that distances are exact. The server projects its maps onto it and chooses the unit. There's no elevation or time.
 - **How is a stop placed?** Here it names one of the track's points by index, since coordinates alone can't say whether a stop is on the way out or the way back.
 - **Which distance is the worst deviation?** Here each dropped point is measured to the leg that replaced it, and not to whichever leg happens to be nearest. That's never smaller, so the spec's bound holds, and a dropped second lap doesn't pass as no loss.
+- **What if the whole track fits, but its required points alone don't?** That can happen where the whole track folds and they don't. The spec says to refuse, so the refusal wins, though a code within the limit exists. (0,0), (900,0) three times over, with stops named "hut" at indexes 2 and 3, takes 22 characters whole, and is refused at a limit of 22 as needing 23.
 
 ## Rules that must always hold
 1. My link is never longer than the limit, and holds nothing that a chat would mangle.
@@ -14,7 +15,7 @@
 6. A link that was cut short is refused, and never shown as a shorter hike.
 
 ## Other rules
-- A track that fits is kept whole, with its repeated points. Otherwise points that lie on their leg are dropped, and a pause keeps one point, even if that leaves room.
+- A track whose whole code is no longer than the limit is kept whole, with its repeated points, unless rule 4 refuses it. In a track that doesn't fit, points that lie on their leg are dropped, and a pause keeps one point, even if that leaves room.
 - A point is left out, even with room for it, if it would make the deviation worse and the points that would mend that don't fit. So a code may be well under its limit.
 - The choice of points is greedy, so another choice of the same length may have a smaller deviation.
 - A stretch folds if it repeats earlier points exactly, in either direction, and the reference is shorter than its steps. Only the latest 32 visits to its first point are searched.

@@ -23,7 +23,7 @@ fn main() -> Result<(), Box<dyn std::error::Error>> {
 ```
 - **Points** are on a flat grid, with whole coordinates up to a billion either way. You choose the projection and the unit, such as UTM metres. The deviation is in that unit, rounded up.
 - **A stop** names a point of the track by its index. Give stops in the track's order.
-- **`encode`** fails with `EmptyTrack`, `MisplacedStop` or `TooLong { needed }`. The limit is on the code, so subtract the rest of your link.
+- **`encode`** fails with `EmptyTrack`, `MisplacedStop` or `TooLong { needed }`. The limit is on the code, so subtract the rest of your link. `TooLong` goes by the start, finish and stops alone, even in the rare case that the whole track folds into a shorter code than they do.
 - **`decode`** takes the most points that you'll accept, since a few characters can hold millions of laps. Pass the size of the longest track that you'd encode. Escape a stop's name before you show it.
 
 hosts/rust is a small caller. Once the crate is built:
@@ -42,7 +42,7 @@ Its tests run with `cargo test --release`. The format is described at the top of
 - `decode` never panics or loops forever, whatever the text. A route that it returns has from 1 to `max_points` points, and its stops are on it and in order.
 
 ## What's only tested
-- That the points which are dropped are those that matter least, that a track which fits comes back whole, and that retraced stretches make the code shorter.
+- That the points which are dropped are those that matter least, that a track which fits comes back whole unless it's refused, and that retraced stretches make the code shorter.
 - That a code which was cut short is refused, and that `decode` uses little memory on a hostile one.
 - That `encode` finishes without a panic. Its indexes and arithmetic are checked at run time, and a failed check reaches Rust as an error.
 - The exact characters of the format, and the Rust caller.

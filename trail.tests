@@ -18,6 +18,22 @@ test "a track that fits comes back whole" (first: Point, others: List<Point>, na
   expect decode(code, track.size) == Route { points: track, stops }
 }
 
+test "a track that only just fits keeps a point that's in line" {
+  line = path([(0, 0), (5, 0), (10, 0)])
+  expect decode(encode(line, [], 9).code, 3).points == line
+  expect decode(encode(line, [], 8).code, 3).points == [line[0], line[2]]
+}
+
+test "a track whose whole code fits is still refused if its required points alone won't" {
+  laps = path([(0, 0), (900, 0), (0, 0), (900, 0), (0, 0), (900, 0)])
+  huts = [Stop { at: 2, name: "hut" }, Stop { at: 3, name: "hut" }]
+  expect encode(laps, huts, 22) fails :too_long(23)
+
+  code = encode(laps, huts, 23).code
+  expect code.size == 22
+  expect decode(code, 6) == Route { points: laps, stops: huts }
+}
+
 test "a code with the way back folded, worked by hand" {
   there_and_back = path([(0, 0), (10, 0), (10, 5), (10, 0), (0, 0)])
   expect encode(there_and_back, [], 99).code == "becawackbcca"
