@@ -2,10 +2,10 @@
 
 import ./src/codec
 import ./src/errors { DecodeError, EncodeError }
-import ./src/geometry { Fraction, deviation, is_near, is_near_spot, legs_are_near }
+import ./src/geometry { Fraction, deviation, is_least_reach, is_near, is_near_spot, legs_are_near }
 import ./src/ranking { Grouping, rank }
 import ./src/route { Point, Route, Stop, are_in_order, are_rising, misplaced_stop }
-import ./src/thinning { has_required, keeps_required, kept_indexes, route_through }
+import ./src/thinning { has_required, is_thinned, keeps_required, kept_indexes, route_through }
 
 pub data Encoded {
   // ASCII letters and digits, and no more of them than the limit.
@@ -35,6 +35,14 @@ export fn encode(track: [Point], stops: [Stop], limit: Size) -> Encoded fails En
     }
   }
 
+  // **The route is some of the track's points, and the deviation is the least that covers it.**
+  claim if succeeds {
+    route = decode(result.code, track.size)
+    any kept: List<Size> {
+      is_thinned(route, track, stops, kept) and is_least_reach(track, kept, result.deviation)
+    }
+  }
+
   // **A valid hike is refused exactly when its required points won't fit.**
   claim if track.size > 0 and are_in_order(stops, track.size) {
     needed = code_through(track, stops, kept_indexes(track, stops, [])).size
@@ -53,6 +61,8 @@ export fn encode(track: [Point], stops: [Stop], limit: Size) -> Encoded fails En
   kept = most_that_fit(track, stops, required, limit)
   encoded = Encoded { code: code_through(track, stops, kept), deviation: deviation(track, kept) }
   proof route_is_near(track, kept, encoded.deviation)
+  prove is_thinned(decode(encoded.code, track.size), track, stops, kept)
+  prove is_least_reach(track, kept, encoded.deviation)
   encoded
 }
 

@@ -105,6 +105,30 @@ test "milling about between the stops doesn't crowd out the hike" {
   expect encode(track, stops.sorted_by(stop => stop.at), 70).deviation <= 2
 }
 
+test "a long track's deviation is the model's worst distance, rounded up" {
+  // Each point's x is its index, so the route shows which were kept.
+  var rng = random.new(2)
+  track = List.filled_by(2_000, x => Point { x, y: x * x / 900 + rng.below(40) })
+  encoded = encode(track, [Stop { at: 700, name: "hut" }], each(30, 200, 1_000))
+  points = decode(encoded.code, track.size).points
+  expect points.map(point => point.x).is_sorted() and points.all(point => point == track[point.x])
+
+  var worst = 0.0
+  for leg in 1..points.size {
+    (from, to) = (points[leg - 1], points[leg])
+    for point in track[from.x..to.x] { worst = max(worst, distance_to_leg(point, from, to)) }
+  }
+
+  expect worst - float_error <= F64(encoded.deviation) < worst + 1.0 + float_error
+}
+
+test "a stop on the way back is decoded on the way back" {
+  there_and_back = ridge + ridge[..4].reversed()
+  route = decode(encode(there_and_back, [Stop { at: 6, name: "top" }], 28).code, 9)
+  expect route.points == [0, 2, 3, 4, 5, 6, 8].map(at => there_and_back[at])
+  expect route.stops == [Stop { at: 5, name: "top" }]
+}
+
 // Checks a hike against the spec's words, knowing nothing of how the points are chosen.
 fn expect_promises(track: [Point], stop_picks: [u8], limit: Size) {
   indexes = stop_picks.first_items(3).map(pick => Int(pick) % track.size).sorted()

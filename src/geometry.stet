@@ -34,6 +34,13 @@ pub spec fn legs_are_near(track: [Point], kept: [Size], reach: Int) -> Bool {
   }
 }
 
+// Whether `reach` is the least whole number that covers each point's distance to its leg.
+pub spec fn is_least_reach(track: [Point], kept: [Size], reach: Int) -> Bool {
+  require are_rising(kept, track.size)
+
+  legs_are_near(track, kept, reach) and (reach == 0 or not legs_are_near(track, kept, reach - 1))
+}
+
 pub type Square = Int where it >= 0
 
 pub data Farthest {

@@ -21,6 +21,17 @@ pub spec fn has_required(route: Route, track: [Point], stops: [Stop]) -> Bool {
     }
 }
 
+// Whether a route is the track's points at the indexes `kept`, in the track's order, with each stop
+// at its own visit and not just at the same place.
+pub spec fn is_thinned(route: Route, track: [Point], stops: [Stop], kept: [Size]) -> Bool {
+  keeps_required(track, stops, kept)
+    and route.points == kept.map(at => track[at])
+    and route.stops.size == stops.size
+    and every i, stop in stops {
+      route.stops[i].name == stop.name and kept.get(route.stops[i].at) == stop.at
+    }
+}
+
 // Returns the indexes of the start, the finish, the stops and the extras, rising. An extra that
 // would only repeat the place of its neighbor is left out.
 pub fn kept_indexes(track: [Point], stops: [Stop], extras: [Size]) -> List<Size> {
@@ -67,7 +78,7 @@ fn marks(size: Size, indexes: [Size]) -> List<Bool> {
 // The route through the points at the indexes `kept`.
 pub fn route_through(track: [Point], stops: [Stop], kept: [Size]) -> Route {
   proved require are_in_order(stops, track.size), keeps_required(track, stops, kept)
-  claim result.points == kept.map(at => track[at])
+  claim is_thinned(result, track, stops, kept)
   claim has_required(result, track, stops)
 
   Route {
