@@ -43,6 +43,12 @@ export fn encode(track: [Point], stops: [Stop], limit: Size) -> Encoded fails En
     }
   }
 
+  // **A track that fits is kept whole, unless it's refused.**
+  claim if succeeds {
+    whole = Route { points: track, stops }
+    if codec.write(whole).size <= limit { decode(result.code, track.size) == whole }
+  }
+
   // **A valid hike is refused exactly when its required points won't fit.**
   claim if track.size > 0 and are_in_order(stops, track.size) {
     needed = code_through(track, stops, kept_indexes(track, stops, [])).size
@@ -83,9 +89,13 @@ fn most_that_fit(track: [Point], stops: [Stop], required: [Size], limit: Size) -
   proved require are_in_order(stops, track.size), keeps_required(track, stops, required)
   proved require code_through(track, stops, required).size <= limit
   claim keeps_required(track, stops, result) and code_through(track, stops, result).size <= limit
+  claim if codec.write(Route { points: track, stops }).size <= limit {
+    route_through(track, stops, result) == Route { points: track, stops }
+  }
 
   all: List<Size> = List.filled_by(track.size, at => at)
   prove every stop in stops { all[stop.at] == stop.at }
+  prove route_through(track, stops, all) == Route { points: track, stops }
   if code_through(track, stops, all).size <= limit { return all }
 
   // Keeping every visit to a place lets retraced stretches fold. But where a hiker has milled
