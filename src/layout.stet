@@ -24,6 +24,7 @@ pub data Outline { moves: List<Move>, stops: List<Stop> }
 
 pub fn write(outline: Outline) -> List<Size> {
   claim read(result) == outline
+  claim every size in 0..result.size { read(result[..size]) fails :cut_short }
 
   var numbers: List<Size> = [version, outline.moves.size]
   for i, move in outline.moves {
@@ -68,6 +69,12 @@ pub fn read(numbers: [Size]) -> Outline {
     if numbers == layout(written) { succeeds and result == written }
   }
 
+  claim every written: Outline {
+    if numbers.size < layout(written).size and agrees_at(numbers, 0, layout(written)) {
+      fails :cut_short
+    }
+  }
+
   if number_at(numbers, 0) != version { fail DecodeError.unknown_version }
   (moves, moves_end) = read_moves(numbers, 2, number_at(numbers, 1))
   (stops, end) = read_stops(numbers, moves_end + 1, number_at(numbers, moves_end))
@@ -80,25 +87,27 @@ pub fn read(numbers: [Size]) -> Outline {
 fn read_moves(numbers: [Size], start: Size, count: Size) -> (List<Move>, Size) {
   claim if succeeds { result.1 <= max(start, numbers.size) }
   claim every written: List<Move> {
-    if written.size == count and has_at(numbers, start, moves_layout(written)) {
-      succeeds and result.0 == written and result.1 == start + moves_layout(written).size
+    if written.size == count and agrees_at(numbers, start, moves_layout(written)) {
+      next = start + moves_layout(written).size
+      if next > numbers.size { fails :cut_short } else { succeeds and result == (written, next) }
     }
   }
 
   var moves = List<Move>(), at = start
   for i in 0..count {
     invariant every written: List<Move> {
-      if written.size == count and has_at(numbers, start, moves_layout(written)) {
+      if written.size == count and agrees_at(numbers, start, moves_layout(written)) {
         moves == written[..i] and at == start + moves_layout(written[..i]).size
       }
     }
 
     prove every written: List<Move> {
-      if written.size == count and has_at(numbers, start, moves_layout(written)) {
-        has_at(numbers, at, move_layout(written[i]))
+      if written.size == count and agrees_at(numbers, start, moves_layout(written)) {
+        agrees_at(numbers, at, move_layout(written[i]))
+          and at + move_layout(written[i]).size <= start + moves_layout(written).size
       }
     } by {
-      has_each_move(numbers, start, written, i)
+      agrees_on_move(numbers, start, written, i)
     }
 
     (move, next) = read_move(numbers, at)
@@ -112,8 +121,9 @@ fn read_moves(numbers: [Size], start: Size, count: Size) -> (List<Move>, Size) {
 fn read_move(numbers: [Size], at: Size) -> (Move, Size) {
   claim if succeeds { at < result.1 <= numbers.size }
   claim every written: Move {
-    if has_at(numbers, at, move_layout(written)) {
-      succeeds and result.0 == written and result.1 == at + move_layout(written).size
+    if agrees_at(numbers, at, move_layout(written)) {
+      next = at + move_layout(written).size
+      if next > numbers.size { fails :cut_short } else { succeeds and result == (written, next) }
     }
   }
 
@@ -129,23 +139,27 @@ fn read_move(numbers: [Size], at: Size) -> (Move, Size) {
 
 fn read_stops(numbers: [Size], start: Size, count: Size) -> (List<Stop>, Size) {
   claim every written: List<Stop> {
-    if written.size == count and has_at(numbers, start, stops_layout(written)) {
-      succeeds and result.0 == written and result.1 == start + stops_layout(written).size
+    if written.size == count and agrees_at(numbers, start, stops_layout(written)) {
+      next = start + stops_layout(written).size
+      if next > numbers.size { fails :cut_short } else { succeeds and result == (written, next) }
     }
   }
 
   var stops = List<Stop>(), at = start
   for i in 0..count {
     invariant every written: List<Stop> {
-      if written.size == count and has_at(numbers, start, stops_layout(written)) {
+      if written.size == count and agrees_at(numbers, start, stops_layout(written)) {
         stops == written[..i] and at == start + stops_layout(written[..i]).size
       }
     }
 
     prove every written: List<Stop> {
-      if written.size == count and has_at(numbers, start, stops_layout(written)) {
-        has_at(numbers, at, stop_layout(written[i]))
+      if written.size == count and agrees_at(numbers, start, stops_layout(written)) {
+        agrees_at(numbers, at, stop_layout(written[i]))
+          and at + stop_layout(written[i]).size <= start + stops_layout(written).size
       }
+    } by {
+      agrees_on_stop(numbers, start, written, i)
     }
 
     (stop, next) = read_stop(numbers, at)
@@ -159,8 +173,9 @@ fn read_stops(numbers: [Size], start: Size, count: Size) -> (List<Stop>, Size) {
 fn read_stop(numbers: [Size], at: Size) -> (Stop, Size) {
   claim if succeeds { at < result.1 <= numbers.size }
   claim every written: Stop {
-    if has_at(numbers, at, stop_layout(written)) {
-      succeeds and result.0 == written and result.1 == at + stop_layout(written).size
+    if agrees_at(numbers, at, stop_layout(written)) {
+      next = at + stop_layout(written).size
+      if next > numbers.size { fails :cut_short } else { succeeds and result == (written, next) }
     }
   }
 
@@ -170,7 +185,7 @@ fn read_stop(numbers: [Size], at: Size) -> (Stop, Size) {
   letters = numbers[at + 2..end].map(letter_of)
   name = Text.from_chars(letters)
   prove every written: Stop {
-    if has_at(numbers, at, stop_layout(written)) { name == written.name }
+    if agrees_at(numbers, at, stop_layout(written)) { name == written.name }
   } by {
     name_comes_back(written.name)
   }

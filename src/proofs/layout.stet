@@ -1,4 +1,4 @@
-// Why reading a layout gives back the outline that was written.
+// Why reading a layout gives back the outline that was written, and refuses one without its end.
 part of layout
 
 import unicode
@@ -33,15 +33,34 @@ spec fn stop_layout(stop: Stop) -> [Int] {
   [stop.at, letters.size] + letters.map(letter => letter_number(letter))
 }
 
-spec fn has_at(numbers: [Size], at: Int, part: [Int]) -> Bool {
-  0 <= at and at + part.size <= numbers.size and numbers[at..at + part.size] == part
+// Whether `part` stands at `at`, as far as the numbers go. They may end partway through it.
+spec fn agrees_at(numbers: [Size], at: Int, part: [Int]) -> Bool {
+  0 <= at <= numbers.size
+    and every i in at..min(at + part.size, numbers.size) { numbers[i] == part[i - at] }
 }
 
-proof fn has_each_move(numbers: [Size], start: Int, moves: [Move], i: Int) {
-  require 0 <= i < moves.size, has_at(numbers, start, moves_layout(moves))
-  claim has_at(numbers, start + moves_layout(moves[..i]).size, move_layout(moves[i]))
+proof fn agrees_on_move(numbers: [Size], start: Int, moves: [Move], i: Int) {
+  require 0 <= i < moves.size, agrees_at(numbers, start, moves_layout(moves))
 
-  if i < moves.size - 1 { has_each_move(numbers, start, moves[..moves.size - 1], i) }
+  spec before = moves_layout(moves[..i]).size
+  claim before + move_layout(moves[i]).size <= moves_layout(moves).size
+  claim if start + before <= numbers.size {
+    agrees_at(numbers, start + before, move_layout(moves[i]))
+  }
+
+  if i < moves.size - 1 { agrees_on_move(numbers, start, moves[..moves.size - 1], i) }
+}
+
+proof fn agrees_on_stop(numbers: [Size], start: Int, stops: [Stop], i: Int) {
+  require 0 <= i < stops.size, agrees_at(numbers, start, stops_layout(stops))
+
+  spec before = stops_layout(stops[..i]).size
+  claim before + stop_layout(stops[i]).size <= stops_layout(stops).size
+  claim if start + before <= numbers.size {
+    agrees_at(numbers, start + before, stop_layout(stops[i]))
+  }
+
+  if i < stops.size - 1 { agrees_on_stop(numbers, start, stops[..stops.size - 1], i) }
 }
 
 proof fn name_comes_back(name: Str) {
