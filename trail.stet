@@ -49,6 +49,15 @@ export fn encode(track: [Point], stops: [Stop], limit: Size) -> Encoded fails En
     if codec.write(whole).size <= limit { decode(result.code, track.size) == whole }
   }
 
+  // **A code that was cut anywhere is refused.**
+  claim if succeeds {
+    every cut: Str, max_points: Size {
+      if cut.size < result.code.size and result.code.starts_with(cut) {
+        decode(cut, max_points) fails :cut_short
+      }
+    }
+  }
+
   // **A valid hike is refused exactly when its required points won't fit.**
   claim if track.size > 0 and are_in_order(stops, track.size) {
     needed = code_through(track, stops, kept_indexes(track, stops, [])).size

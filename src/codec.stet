@@ -13,6 +13,10 @@ pub fn write(route: Route) -> Text {
     if route.points.size <= max_points { read(result, max_points) == route }
   }
 
+  claim every cut: Str, max_points: Size {
+    if cut.size < result.size and result.starts_with(cut) { read(cut, max_points) fails :cut_short }
+  }
+
   claim every byte in result.bytes { byte.is_letter() or byte.is_digit() }
 
   digits.write(layout.write(Outline { moves: fold(route.points), stops: route.stops }))

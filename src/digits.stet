@@ -37,6 +37,18 @@ pub fn write(numbers: [Size]) -> Text {
   claim read(result) == numbers by { spelling_scans(numbers) }
   claim every byte in result.bytes { byte.is_letter() or byte.is_digit() }
 
+  // A text that has lost its end is refused, or else has lost at least one whole number.
+  claim every size in 0..result.size {
+    if read(result.bytes[..size]) returns start {
+      start.size < numbers.size and start == numbers[..start.size]
+    } else {
+      read(result.bytes[..size]) fails :cut_short
+    }
+  } by {
+    spelling_scans(numbers)
+    start_scans(result.bytes, size)
+  }
+
   var text = ""
   for at, number in numbers {
     invariant text.bytes == spelling(numbers[..at])
@@ -61,6 +73,7 @@ pub fn read(text: [u8]) -> List<Size> {
   claim never panics
   claim terminates
   claim if scan(text) is some(done) and done.leading == 0 { succeeds and result == done.numbers }
+  claim if scan(text) is some(done) and done.leading > 0 { fails :cut_short }
 
   var numbers = List<Size>(), leading: Size = 0
   for at, byte in text {

@@ -53,3 +53,14 @@ proof fn spelling_scans(numbers: [Size]) {
     leading_scans(spelling(earlier), earlier, last / base)
   }
 }
+
+// The start of a text scans too, and its numbers are the first of the text's.
+proof fn start_scans(text: [u8], size: Int) {
+  require 0 <= size < text.size, scan(text) is not none
+  claim scan(text) is some(whole)
+    and scan(text[..size]) is some(start)
+    and start.numbers.is_prefix_of(whole.numbers)
+    and (whole.leading > 0 or start.numbers.size < whole.numbers.size)
+
+  if size < text.size - 1 { start_scans(text[..text.size - 1], size) }
+}
