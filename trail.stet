@@ -18,6 +18,10 @@ pub data Encoded {
 // Encodes a track and its stops in at most `limit` characters. If the whole track won't fit, the
 // points that matter least to its shape are dropped, but never the start, the finish or a stop.
 export fn encode(track: [Point], stops: [Stop], limit: Size) -> Encoded fails EncodeError {
+  // **Every call returns or is refused.**
+  claim never panics
+  claim terminates
+
   // **It fits a link.**
   claim if succeeds { result.code.size <= limit }
   claim if succeeds {

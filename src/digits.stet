@@ -34,6 +34,8 @@ fn digit_of(byte: u8) -> Digit? {
 }
 
 pub fn write(numbers: [Size]) -> Text {
+  claim never panics
+  claim terminates
   claim read(result) == numbers by { spelling_scans(numbers) }
   claim every byte in result.bytes { byte.is_letter() or byte.is_digit() }
 
@@ -49,24 +51,30 @@ pub fn write(numbers: [Size]) -> Text {
     start_scans(result.bytes, size)
   }
 
-  var text = ""
+  var bytes = List<u8>()
   for at, number in numbers {
-    invariant text.bytes == spelling(numbers[..at])
+    invariant bytes == spelling(numbers[..at])
 
-    write_leading(edit text, number / base)
-    text.push(character(number % base))
+    write_leading(edit bytes, number / base)
+    bytes.push(character(number % base))
   }
 
-  text
+  bytes.into_text() else panic("letters and digits are text")
 }
 
-// Writes all of a number's digits but the last.
-fn write_leading(edit text: Text, leading: Size) {
-  claim text.bytes == (old text).bytes + leading_spelling(leading)
+// Writes all of a number's digits but the last. They're found lowest first, so each goes in front.
+fn write_leading(edit bytes: List<u8>, leading: Size) {
+  claim bytes == old bytes + leading_spelling(leading)
 
-  if leading == 0 { return }
-  write_leading(edit text, (leading - 1) / base)
-  text.push(character(base + (leading - 1) % base))
+  start = bytes.size
+  var left = leading
+  while left > 0 {
+    invariant start <= bytes.size and bytes[..start] == old bytes
+    invariant leading_spelling(left) + bytes[start..] == leading_spelling(leading)
+
+    bytes.insert(start, character(base + (left - 1) % base))
+    left = (left - 1) / base
+  }
 }
 
 pub fn read(text: [u8]) -> List<Size> {

@@ -53,6 +53,8 @@ pub data Farthest {
 // they're all on the leg, it returns `from`.
 pub fn farthest(track: [Point], from: Size, to: Size) -> Farthest {
   require from <= to < track.size
+  claim never panics
+  claim terminates
   claim from <= result.at <= to
   claim every square: Int {
     if square >= 0 {
@@ -70,6 +72,7 @@ pub fn farthest(track: [Point], from: Size, to: Size) -> Farthest {
     if scaled > largest { (at, largest) = (i, scaled) }
   }
 
+  proof leg_is_no_farther_than_its_start(track[at], a, b)
   Farthest { at, square: Int((largest + scale(a, b) - 1) / scale(a, b)) }
 }
 

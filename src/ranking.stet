@@ -5,7 +5,7 @@
 
 import ./geometry { Farthest, Square, farthest }
 import ./route { Point }
-import ./visits { previous_visits }
+import ./visits { are_rings, previous_visits }
 
 pub type Grouping =
   // All the visits to a place get one rank, so a stretch that's retraced loses the same points each
@@ -25,6 +25,12 @@ pub data Ranking {
 // Ranks up to `max_groups` groups of points. Those that change nothing are left out.
 // `required` has to rise from the track's first index to its last.
 pub fn rank(track: [Point], required: [Size], grouping: Grouping, max_groups: Size) -> Ranking {
+  proved require every at in required { at < track.size }
+  claim never panics
+  claim terminates
+  claim every at in result.order { at < track.size }
+  claim every cut in result.cuts { cut <= result.order.size }
+
   previous: List<Size> = match grouping {
     :by_place => previous_visits(track)
     :by_visit => List.filled_by(track.size, at => at)  // Each point is alone in its ring.
@@ -60,6 +66,9 @@ type Sketch {
   // The legs that miss a point. One that has since been split stays until it comes to the top.
   legs: Heap<Leg> = Heap(),
 }
+  claim every leg in @legs.items() {
+    leg.from <= leg.farthest.at <= leg.to and leg.from < leg.to < @is_kept.size
+  }
 
 type Leg { from: Size, to: Size, farthest: Farthest }
 
@@ -70,8 +79,22 @@ fn is_worse(a: Leg, b: Leg) -> Bool {
 
 // The visits to a place that come before `at` in its ring, as far as one that's kept.
 fn Sketch.other_visits(self, previous: [Size], at: Size) -> List<Size> {
+  proved require are_rings(previous), at < previous.size == @is_kept.size
+  claim never panics
+  claim terminates
+  claim every visit in result { visit < previous.size }
+
   var visits = List<Size>(), visit = previous[at]
+  spec var is_seen = List.filled(previous.size, false)
   while visit != at and not @is_kept[visit] {
+    decreases is_seen.count(seen => not seen)
+    invariant is_seen.size == previous.size and visit < previous.size
+    invariant not is_seen[visit] and not is_seen[at]
+    invariant every from in 0..previous.size {
+      if is_seen[previous[from]] or previous[from] == visit { from == at or is_seen[from] }
+    }
+
+    spec is_seen[visit] = true
     visits.push(visit)
     visit = previous[visit]
   }
@@ -81,6 +104,9 @@ fn Sketch.other_visits(self, previous: [Size], at: Size) -> List<Size> {
 
 // All are marked before any is measured, or a leg with many visits would be measured for each.
 fn Sketch.keep(edit self, track: [Point], indexes: [Size]) {
+  proved require @is_kept.size == track.size, every at in indexes { at < track.size }
+  claim @is_kept.size == track.size
+
   for at in indexes { @is_kept[at] = true }
   for at in indexes {
     if @is_kept[..at].find_last_where(kept => kept) is some(from) { @measure(track, from, at) }
@@ -89,12 +115,16 @@ fn Sketch.keep(edit self, track: [Point], indexes: [Size]) {
 }
 
 fn Sketch.measure(edit self, track: [Point], from: Size, to: Size) {
+  proved require from < to < track.size == @is_kept.size
+
   leg = Leg { from, to, farthest: farthest(track, from, to) }
   if leg.farthest.square > 0 { @legs.push(leg, is_worse) }
 }
 
 // The point that's farthest from its leg, or none if they're all on their legs.
 fn Sketch.worst(edit self) -> Farthest? {
+  claim if result is some(worst) { worst.at < @is_kept.size }
+
   while @legs.peek() is some(leg) {
     if not @is_kept[leg.from + 1..leg.to].has(true) { return leg.farthest }
     @legs.pop(is_worse)

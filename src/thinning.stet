@@ -36,6 +36,7 @@ pub spec fn is_thinned(route: Route, track: [Point], stops: [Stop], kept: [Size]
 // would only repeat the place of its neighbor is left out.
 pub fn kept_indexes(track: [Point], stops: [Stop], extras: [Size]) -> List<Size> {
   proved require track.size > 0, are_in_order(stops, track.size)
+  proved require every at in extras { at < track.size }
   claim keeps_required(track, stops, result)
   claim every at in result {
     at == 0 or at == track.size - 1 or (any stop in stops { stop.at == at }) or extras.has(at)
@@ -67,6 +68,7 @@ pub fn kept_indexes(track: [Point], stops: [Stop], extras: [Size]) -> List<Size>
 }
 
 fn marks(size: Size, indexes: [Size]) -> List<Bool> {
+  proved require every index in indexes { index < size }
   claim result.size == size and every at in 0..size { result[at] == indexes.has(at) }
 
   var is_marked = List.filled(size, false)

@@ -92,6 +92,13 @@ proof fn corner_is_measured(p: Point, a: Point, b: Point, square: Int) {
   factor_cancels(square_between(p, b), square, scale(a, b))
 }
 
+// So the square of a distance to a leg fits in an Int.
+proof fn leg_is_no_farther_than_its_start(p: Point, a: Point, b: Point) {
+  claim scaled_square(p, a, b) <= square_between(p, a) * scale(a, b)
+
+  corner_is_measured(p, a, b, square_between(p, a))
+}
+
 proof fn corner_gives_gap(p: Point, a: Point, b: Point, along: Fraction, reach: Int) {
   require reach >= 0
   claim is_near_spot(p, a, b, along, reach)
