@@ -1,5 +1,6 @@
 // Encodes a suggested hike as link-safe text within a length limit, and decodes it again.
 
+import cost
 import ./src/codec
 import ./src/errors { DecodeError, EncodeError }
 import ./src/geometry { Fraction, deviation, is_least_reach, is_near, is_near_spot, legs_are_near }
@@ -91,6 +92,8 @@ export fn decode(code: Str, max_points: Size) -> Route fails DecodeError {
   // **Any code is safe to decode.**
   claim never panics
   claim terminates
+  claim cost.memory() <= 224 * code.size + 64 * max_points + 1024
+  claim cost.steps() <= 20 * code.size + 8 * max_points + 100
   claim if succeeds { 1 <= result.points.size <= max_points }
   claim if succeeds { are_in_order(result.stops, result.points.size) }
 

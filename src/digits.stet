@@ -5,6 +5,7 @@
 // zeros, and each number has just one spelling. Base 64 would save 1%, but chats take its `-` and
 // `_` for punctuation or italics.
 
+import cost
 import ./errors { DecodeError }
 
 part proofs/digits
@@ -80,6 +81,9 @@ fn write_leading(edit bytes: List<u8>, leading: Size) {
 pub fn read(text: [u8]) -> List<Size> {
   claim never panics
   claim terminates
+  claim cost.memory() <= 32 * text.size + 128
+  claim cost.steps() <= 4 * text.size + 4
+  claim if succeeds { result.size <= text.size }
   claim if scan(text) is some(done) and done.leading == 0 { succeeds and result == done.numbers }
   claim if scan(text) is some(done) and done.leading > 0 { fails :cut_short }
 

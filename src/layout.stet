@@ -9,6 +9,7 @@
 // Each list begins with its count, so a code that has lost its end never reads as a shorter route.
 // Links outlive servers, so any change to what a code means needs a new version.
 
+import cost
 import ./errors { DecodeError }
 import ./moves { Direction, Move, Offset, Retrace }
 import ./route { Stop }
@@ -85,6 +86,8 @@ pub fn read(numbers: [Size]) -> Outline {
 // This and the readers below it also return where the next thing starts. A count may be a lie, so
 // no room is reserved for it.
 fn read_moves(numbers: [Size], start: Size, count: Size) -> (List<Move>, Size) {
+  claim cost.memory() <= 64 * numbers.size + 256
+  claim cost.steps() <= 4 * numbers.size + 4
   claim if succeeds { result.1 <= max(start, numbers.size) }
   claim every written: List<Move> {
     if written.size == count and agrees_at(numbers, start, moves_layout(written)) {
@@ -119,7 +122,7 @@ fn read_moves(numbers: [Size], start: Size, count: Size) -> (List<Move>, Size) {
 }
 
 fn read_move(numbers: [Size], at: Size) -> (Move, Size) {
-  claim if succeeds { at < result.1 <= numbers.size }
+  claim if succeeds { at + 2 <= result.1 <= numbers.size }
   claim every written: Move {
     if agrees_at(numbers, at, move_layout(written)) {
       next = at + move_layout(written).size
@@ -138,6 +141,9 @@ fn read_move(numbers: [Size], at: Size) -> (Move, Size) {
 }
 
 fn read_stops(numbers: [Size], start: Size, count: Size) -> (List<Stop>, Size) {
+  claim cost.memory() <= 128 * numbers.size + 256
+  claim cost.steps() <= 6 * numbers.size + 4
+  claim if succeeds { result.0.size <= numbers.size }
   claim every written: List<Stop> {
     if written.size == count and agrees_at(numbers, start, stops_layout(written)) {
       next = start + stops_layout(written).size
@@ -147,6 +153,9 @@ fn read_stops(numbers: [Size], start: Size, count: Size) -> (List<Stop>, Size) {
 
   var stops = List<Stop>(), at = start
   for i in 0..count {
+    invariant 2 * stops.size <= at - start and at <= max(start, numbers.size)
+    invariant cost.memory() <= 64 * (at - start) + 128 * stops.size + 256
+    invariant cost.steps() <= 6 * (at - start)
     invariant every written: List<Stop> {
       if written.size == count and agrees_at(numbers, start, stops_layout(written)) {
         stops == written[..i] and at == start + stops_layout(written[..i]).size
@@ -171,7 +180,10 @@ fn read_stops(numbers: [Size], start: Size, count: Size) -> (List<Stop>, Size) {
 }
 
 fn read_stop(numbers: [Size], at: Size) -> (Stop, Size) {
-  claim if succeeds { at < result.1 <= numbers.size }
+  spec used = if succeeds { result.1 - at } else { max(numbers.size - at, 0) }
+  claim cost.memory() <= 64 * used
+  claim cost.steps() <= 4 * used
+  claim if succeeds { at + 2 <= result.1 <= numbers.size }
   claim every written: Stop {
     if agrees_at(numbers, at, stop_layout(written)) {
       next = at + stop_layout(written).size

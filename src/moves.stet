@@ -1,5 +1,6 @@
 // Describes a list of points by the moves that add them, and follows those moves.
 
+import cost
 import ./errors { DecodeError }
 import ./route { Coordinate, Point, max_coordinate }
 
@@ -58,6 +59,8 @@ pub spec fn follow(moves: [Move], route: [Point]) -> Bool {
 pub fn unfold(moves: [Move], max_points: Size) -> List<Point> {
   claim never panics
   claim terminates
+  claim cost.memory() <= 64 * max_points + 256
+  claim cost.steps() <= moves.size + 8 * max_points + 8
   claim if succeeds { result.size <= max_points }
   claim every route: List<Point> {
     if follow(moves, route) and total_points(moves) == route.size <= max_points {
@@ -68,6 +71,8 @@ pub fn unfold(moves: [Move], max_points: Size) -> List<Point> {
   var points = List<Point>()
   for i, move in moves {
     invariant points.size == total_points(moves[..i]) <= max_points
+    invariant cost.memory() <= 64 * points.size + 256
+    invariant cost.steps() <= i + 8 * points.size
     invariant every route: List<Point> {
       if follow(moves, route) { points.size <= route.size and points == route[..points.size] }
     }

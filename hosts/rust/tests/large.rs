@@ -188,3 +188,32 @@ fn a_code_for_billions_of_laps_is_refused_before_they_are_made() {
         Err(Error::Failed(DecodeError::TooManyPoints(MILLION)))
     ));
 }
+
+/// The proof of this bound is about a model of memory, so this tries it on the real build.
+#[test]
+fn the_hungriest_codes_decode_within_the_proved_memory() {
+    // A list has the most room to spare just after it has doubled.
+    let many = (1 << 16) + 1;
+    let here = Point { x: 0, y: 0 };
+    let stop = |name: &str| Stop {
+        at: 0,
+        name: name.into(),
+    };
+    let line = (0..many as i64).map(|x| Point { x, y: 0 }).collect();
+    let hikes = [
+        (vec![here.clone(); many], vec![]),
+        (line, vec![]),
+        (vec![here.clone()], vec![stop(""); many]),
+        (vec![here.clone()], vec![stop("a"); many]),
+        (vec![here], vec![stop(&"a".repeat(many))]),
+    ];
+    for (track, stops) in hikes {
+        let code = encode(&track, &stops, MILLION).unwrap().code;
+        let bound = 224 * code.len() + 64 * track.len() + 1024;
+        let route = Limits::new()
+            .memory(bound as u64)
+            .run(|| decode(&code, track.len()))
+            .unwrap();
+        assert!(route.points == track && route.stops == stops);
+    }
+}
