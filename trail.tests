@@ -40,6 +40,12 @@ test "a code with the way back folded, worked by hand" {
   expect decode("becawackbcca", 99).points == there_and_back
 }
 
+test "a code with laps and a name in any script, worked by hand" {
+  laps = path([(-16, 500), (0, 0), (-16, 500), (0, 0), (-16, 500)])
+  stops = [Stop { at: 4, name: "Hö 湖" }]
+  expect decode("bdAcAAiAdAAhacdbeeBkG307Lf", 99) == Route { points: laps, stops }
+}
+
 test "a short code can't ask for more points than the caller allows" {
   bomb = digits.write([1, 2, 2, 0, 0, 1, 1 << 40, 0])
   expect decode(bomb, 1_000_000) fails :too_many_points(1_000_000)

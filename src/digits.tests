@@ -5,6 +5,14 @@ test "numbers, worked by hand" {
   expect write([991, 992]) == "94AAa"
 }
 
+// Links that were already sent have to keep their meaning, which no round trip would show.
+test "every character keeps its value" {
+  expect read("abcdefghijklmnopqrstuvwxyz01234") == List.filled_by(31, digit => digit)
+  for digit, byte in "ABCDEFGHIJKLMNOPQRSTUVWXYZ56789".bytes {
+    expect read([byte, 'a']) == [31 * (digit + 1)]
+  }
+}
+
 test "reading undoes writing" (numbers: List<Size>) { expect read(write(numbers)) == numbers }
 
 test "each character is a number or the start of one, and any other byte is refused" {

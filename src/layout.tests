@@ -1,3 +1,5 @@
+import ./route { Coordinate }
+
 const sample = Outline { moves: [:step(3, -4), :step(0, 1)], stops: [Stop { at: 1, name: "a B" }] }
 
 test "a layout, worked by hand" {
@@ -7,6 +9,22 @@ test "a layout, worked by hand" {
 test "a retrace's numbers, worked by hand" {
   expect move_numbers(:retrace(Retrace { direction: :forward, back: 5, count: 9 })) == [0, 5, 9]
   expect move_numbers(:retrace(Retrace { direction: :backward, back: 2, count: 3 })) == [1, 2, 3]
+}
+
+// Links that were already sent have to keep their meaning, which no round trip would show.
+test "every letter keeps its number" {
+  for number, letter in "abcdefghijklmnopqrstuvwxyz ".char_list() {
+    expect letter_of(number) == letter and Int(letter_of(Int(letter))) == number
+  }
+
+  for number in 27..0x11_0000 {
+    if number is not 32 | 97..=122 | 0xd800..=0xdfff { expect Int(letter_of(number)) == number }
+  }
+}
+
+test "every offset keeps its number" (size: Coordinate) {
+  expect offset_of(2 * size.abs()) == size.abs()
+  expect offset_of(2 * size.abs() + 1) == -size.abs() - 1
 }
 
 test "reading undoes writing" (outline: Outline) { expect read(write(outline)) == outline }
