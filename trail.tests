@@ -1,5 +1,6 @@
 import random
 import ./src/digits
+import ./src/geometry { farthest }
 import ./src/helpers { Place, distance_to_leg, float_error, path, tour }
 
 const walk = path([(0, 0), (10, 0), (10, 5)])
@@ -184,4 +185,42 @@ type TightLimit = Int where 10 <= it <= 70
 
 test "so does one that crosses itself" (places: List<Place>, picks: List<u8>, limit: TightLimit) {
   expect_promises(tour([0] + places), picks, limit)
+}
+
+// A slow model of which points stay, for a track that never comes back to a place. It adds the
+// point that's farthest from its leg while there's room, and ends at the closest route that it has
+// seen.
+// No points stay if the start and the finish won't fit.
+fn plain_thinning(track: [Point], limit: Size) -> List<Point> {
+  if codec.write(Route { points: track, stops: [] }).size <= limit { return track }
+
+  var kept: List<Size> = [0, track.size - 1], best = List<Point>(), least_square = Int.max_value()
+  loop {
+    points = kept.map(at => track[at])
+    if codec.write(Route { points, stops: [] }).size > limit { return best }
+
+    // On a tie, the longer leg is split, and then the earlier one.
+    legs = List.filled_by(kept.size - 1, i => (kept[i], kept[i + 1]))
+    (from, to) =
+      legs.max_by(((a, b)) => (farthest(track, a, b).square, b - a, -a)) else panic("there's a leg")
+    worst = farthest(track, from, to)
+    if worst.square <= least_square { (best, least_square) = (points, worst.square) }
+    if worst.square == 0 { return best }
+    kept = (kept + [worst.at]).sorted()
+  }
+}
+
+test "at every limit, the points that stay are the model's" (seed: u64) {
+  // In a narrow band, each point takes just two characters, and many are tied or nearly in line.
+  var rng = random.new(seed)
+  width = each(3, 15, 900)
+  track = List.filled_by(30, x => Point { x, y: rng.below(width) })
+  for limit in 0..100 {
+    expected = plain_thinning(track, limit)
+    if expected.is_empty() {
+      expect encode(track, [], limit) fails :too_long(_)
+    } else {
+      expect decode(encode(track, [], limit).code, track.size).points == expected
+    }
+  }
 }

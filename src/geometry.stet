@@ -56,6 +56,11 @@ pub fn farthest(track: [Point], from: Size, to: Size) -> Farthest {
   claim never panics
   claim terminates
   claim from <= result.at <= to
+  claim every point in track[from..=to] {
+    scaled_square(point, track[from], track[to])
+      <= scaled_square(track[result.at], track[from], track[to])
+  }
+
   claim every square: Int {
     if square >= 0 {
       (result.square <= square) == leg_is_within(track, from, to, square)
