@@ -5,7 +5,9 @@ import ./src/codec
 import ./src/errors { DecodeError, EncodeError }
 import ./src/geometry { Fraction, deviation, is_least_reach, is_near, is_near_spot, legs_are_near }
 import ./src/ranking { Grouping, rank }
-import ./src/route { Point, Route, Stop, are_in_order, are_rising, misplaced_stop }
+import ./src/route {
+  Point, Route, Stop, are_in_order, are_rising, is_first_misplaced, misplaced_stop,
+}
 import ./src/thinning { has_required, is_thinned, keeps_required, kept_indexes, route_through }
 
 pub data Encoded {
@@ -67,8 +69,10 @@ export fn encode(track: [Point], stops: [Stop], limit: Size) -> Encoded fails En
   claim if track.size > 0 and are_in_order(stops, track.size) {
     needed = code_through(track, stops, kept_indexes(track, stops, [])).size
     if needed > limit { fails :too_long(size) and size == needed } else { succeeds }
+  } else if track.size == 0 {
+    fails :empty_track
   } else {
-    fails :empty_track | :misplaced_stop(_)
+    fails :misplaced_stop(index) and is_first_misplaced(stops, track.size, index)
   }
 
   if track.is_empty() { fail :empty_track }

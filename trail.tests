@@ -61,6 +61,8 @@ test "an empty track is refused" { expect encode([], [], 99) fails :empty_track 
 
 test "a stop that's off the track or out of order is refused" {
   expect encode(walk, [lake[0], Stop { at: each(0, 3), name: "hut" }], 99) fails :misplaced_stop(1)
+  stops = [1, 1, 2, 0, 3].map(at => Stop { at, name: "hut" })
+  expect encode(walk, stops, 99) fails :misplaced_stop(3)
 }
 
 test "a code with no points, or with a stop that's off the route or out of order, is refused" {

@@ -28,6 +28,7 @@ pub data Route {
 // it. Several stops may share a point.
 pub fn misplaced_stop(stops: [Stop], point_count: Size) -> Size? {
   claim (result is none) == are_in_order(stops, point_count)
+  claim if result is some(index) { is_first_misplaced(stops, point_count, index) }
 
   for i, stop in stops {
     if stop.at >= point_count or (i > 0 and stop.at < stops[i - 1].at) { return i }
@@ -39,6 +40,12 @@ pub fn misplaced_stop(stops: [Stop], point_count: Size) -> Size? {
 pub spec fn are_in_order(stops: [Stop], point_count: Int) -> Bool {
   (every stop in stops { stop.at < point_count })
     and every i in 1..stops.size { stops[i - 1].at <= stops[i].at }
+}
+
+pub spec fn is_first_misplaced(stops: [Stop], point_count: Int, index: Size) -> Bool {
+  index < stops.size
+    and are_in_order(stops[..index], point_count)
+    and not are_in_order(stops[..=index], point_count)
 }
 
 pub fn Route.is_sound(self) -> Bool {
