@@ -42,6 +42,15 @@ export fn encode(track: [Point], stops: [Stop], limit: Size) -> Encoded fails En
     }
   }
 
+  // **A larger `max_points` gives the same route,** so the next two claims hold for those too.
+  claim if succeeds {
+    every max_points: Size {
+      if max_points >= track.size {
+        decode(result.code, max_points) == decode(result.code, track.size)
+      }
+    }
+  }
+
   // **The route is some of the track's points, and the deviation is the least that covers it.**
   claim if succeeds {
     route = decode(result.code, track.size)
