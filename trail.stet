@@ -94,8 +94,9 @@ export fn encode(track: [Point], stops: [Stop], limit: Size) -> Encoded fails En
   kept = most_that_fit(track, stops, required, limit)
   encoded = Encoded { code: code_through(track, stops, kept), deviation: deviation(track, kept) }
   proof route_is_near(track, kept, encoded.deviation)
+
+  // These are the indexes that the claim on the route's points says exist.
   prove is_thinned(decode(encoded.code, track.size), track, stops, kept)
-  prove is_least_reach(track, kept, encoded.deviation)
   encoded
 }
 
@@ -124,7 +125,6 @@ fn most_that_fit(track: [Point], stops: [Stop], required: [Size], limit: Size) -
 
   all: List<Size> = List.filled_by(track.size, at => at)
   prove every stop in stops { all[stop.at] == stop.at }
-  prove route_through(track, stops, all) == Route { points: track, stops }
   if code_through(track, stops, all).size <= limit { return all }
 
   // Keeping every visit to a place lets retraced stretches fold. But where a hiker has milled

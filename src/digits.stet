@@ -48,7 +48,6 @@ pub fn write(numbers: [Size]) -> Text {
       read(result.bytes[..size]) fails :cut_short
     }
   } by {
-    spelling_scans(numbers)
     start_scans(result.bytes, size)
   }
 

@@ -85,10 +85,11 @@ fn Sketch.other_visits(self, previous: [Size], at: Size) -> List<Size> {
   claim every visit in result { visit < previous.size }
 
   var visits = List<Size>(), visit = previous[at]
+
+  // No two links lead to the same visit, so the walk can't repeat one before it's back at `at`.
   spec var is_seen = List.filled(previous.size, false)
   while visit != at and not @is_kept[visit] {
     decreases is_seen.count(seen => not seen)
-    invariant is_seen.size == previous.size and visit < previous.size
     invariant not is_seen[visit] and not is_seen[at]
     invariant every from in 0..previous.size {
       if is_seen[previous[from]] or previous[from] == visit { from == at or is_seen[from] }

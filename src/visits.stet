@@ -17,6 +17,7 @@ pub fn previous_visits(points: [Point]) -> List<Size> {
 
   var previous = List<Size>(), first_visits = Map<Point, Size>()
   for at, point in points {
+    // The new index links to itself, and trading two links keeps them all different.
     invariant previous.size == at and are_rings(previous)
     invariant every _, first in first_visits { first < at }
 
