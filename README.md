@@ -35,17 +35,33 @@ hosts/rust is a small caller. Once the crate is built:
 Its tests run with `cargo test --release`. The format is described at the top of src/layout.stet and src/digits.stet.
 
 ## What's proved
+Of `encode`, for every track, list of stops and limit:
+- It never panics or loops forever.
 - A code is never longer than the limit, and has only ASCII letters and digits.
-- It decodes, if `max_points` is at least the track's size, to a route with the same start, finish and stops. The stops keep their order, names and exact coordinates.
-- No point of the track is farther from that route than the reported deviation. The function that measures the deviation gives the least whole number that covers each point's distance to the leg that replaced it.
-- A track that has a point, with its stops on it and in order, is refused exactly when the code for its start, finish and stops alone is over the limit.
-- `decode` never panics or loops forever, whatever the text. A route that it returns has from 1 to `max_points` points, and its stops are on it and in order.
+- It decodes, if `max_points` is at least the track's size, to some of the track's own points, in the track's order. Those include the start, the finish and each stop. The stops keep their order and names, and each is at its own visit, so one on the way back stays on the way back.
+- No point of the track is farther from that route than the reported deviation, which is the least whole number that covers each point's distance to the leg that replaced it.
+- A track that has a point, with its stops on it and in order, is refused exactly when the code for its start, finish and stops alone is over the limit, and `needed` is that code's length. Any other track is refused as empty, or with the index of its first misplaced stop.
+- A track that isn't refused comes back whole if its whole code is no longer than the limit.
+- A code that has lost any number of characters from its end is refused as `CutShort`.
+
+Of `decode`, whatever the text:
+- It never panics or loops forever. A route that it returns has from 1 to `max_points` points, and its stops are on it and in order.
+- It uses at most 224 bytes for each byte of the code, plus 64 times `max_points`, plus 1,024. That's under 7 MB for 2,000 characters and 100,000 points.
+- It takes at most 20 steps for each byte of the code, plus 8 times `max_points`, plus 100. A step is about one pass of a loop.
+
+## Where the proofs stop
+- They suppose that memory doesn't run out, and set no limit on the time or memory that `encode` takes.
+- The limits on `decode` are proved of Stet's model of memory and steps, and leave out the copies that cross to and from Rust. They grow with the code, so bound the length of the links that you accept.
+- Where a track comes back to a place, a route may match its visits in more than one way. The deviation is the least for one such match, and another may give a smaller one.
+- The length of a code is whatever this library's writer makes it. Nothing proves that it's short.
+- A code that was changed in any other way than losing its end may decode to another route.
+- That a coordinate from Rust is on the grid is checked at run time, and one that isn't comes back as `Error::Call`.
 
 ## What's only tested
-- That the points which are dropped are those that matter least, that a track which fits comes back whole unless it's refused, and that retraced stretches make the code shorter.
-- That a code which was cut short is refused, and that `decode` uses little memory on a hostile one.
-- That `encode` finishes without a panic. Its indexes and arithmetic are checked at run time, and a failed check reaches Rust as an error.
-- The exact characters of the format, and the Rust caller.
+- That the points which are dropped are those that matter least. Tracks that never come back to a place are compared with a plain model, and the rest have examples.
+- That retraced stretches make the code shorter, and that the latest 32 visits are searched for them. Folding is compared with a plain model too.
+- The exact characters of the format, so that codes which were already sent keep their meaning.
+- That the built library keeps within the limit on `decode`'s memory, and the Rust caller.
 
 ## Speed
 With a limit of 2,000 characters, a hike of 5,000 points took 5 ms to encode, and one of a million took half a second. At worst the time grows with the points times the limit: a million points in a contrived zigzag took 11 s. So bound the size of the tracks that you accept.
