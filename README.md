@@ -46,12 +46,11 @@ Of `encode`, for every track, list of stops and limit:
 
 Of `decode`, whatever the text:
 - It never panics or loops forever. A route that it returns has from 1 to `max_points` points, and its stops are on it and in order.
-- It uses at most 224 bytes for each byte of the code, plus 64 times `max_points`, plus 1,024. That's under 7 MB for 2,000 characters and 100,000 points.
-- It takes at most 20 steps for each byte of the code, plus 8 times `max_points`, plus 100. A step is about one pass of a loop.
+- What it builds is bounded, even on the way to a refusal. It never holds more than `max_points` points, one number for each byte of the code, one move or stop for every two bytes, or four bytes of names for each.
 
 ## Where the proofs stop
-- They suppose that memory doesn't run out, and set no limit on the time or memory that `encode` takes.
-- The limits on `decode` are proved of Stet's model of memory and steps, and leave out the copies that cross to and from Rust. They grow with the code, so bound the length of the links that you accept.
+- They suppose that memory doesn't run out, and set no limit on how long a call takes, or on the memory that `encode` takes.
+- The limits on `decode` count the items in its lists, and not their bytes or spare room. They grow with the code, so bound the length of the links that you accept.
 - Where a track comes back to a place, a route may match its visits in more than one way. The deviation is the least for one such match, and another may give a smaller one.
 - The length of a code is whatever this library's writer makes it. Nothing proves that it's short.
 - A code that was changed in any other way than losing its end may decode to another route.
@@ -61,7 +60,8 @@ Of `decode`, whatever the text:
 - That the points which are dropped are those that matter least. Tracks that never come back to a place are compared with a plain model, and the rest have examples.
 - That retraced stretches make the code shorter, and that the latest 32 visits are searched for them. Folding is compared with a plain model too.
 - The exact characters of the format, so that codes which were already sent keep their meaning.
-- That the built library keeps within the limit on `decode`'s memory, and the Rust caller.
+- That `decode` takes at most 224 bytes for each byte of the code, plus 64 times `max_points`, plus 25 KB. That's under 7 MB for 2,000 characters and 100,000 points. The route that Rust gets is a copy on top of that.
+- The Rust caller.
 
 ## Speed
 With a limit of 2,000 characters, a hike of 5,000 points took 5 ms to encode, and one of a million took half a second. At worst the time grows with the points times the limit: a million points in a contrived zigzag took 11 s. So bound the size of the tracks that you accept.

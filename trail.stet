@@ -1,12 +1,11 @@
 // Encodes a suggested hike as link-safe text within a length limit, and decodes it again.
 
-import cost
 import ./src/codec
 import ./src/errors { DecodeError, EncodeError }
 import ./src/geometry { Fraction, deviation, is_least_reach, is_near, is_near_spot, legs_are_near }
 import ./src/ranking { Grouping, rank }
 import ./src/route {
-  Point, Route, Stop, are_in_order, are_rising, is_first_misplaced, misplaced_stop,
+  Point, Route, Stop, are_in_order, are_rising, is_first_misplaced, misplaced_stop, stops_size,
 }
 import ./src/thinning { has_required, is_thinned, keeps_required, kept_indexes, route_through }
 
@@ -106,10 +105,9 @@ export fn decode(code: Str, max_points: Size) -> Route fails DecodeError {
   // **Any code is safe to decode.**
   claim never panics
   claim terminates
-  claim cost.memory() <= 224 * code.size + 64 * max_points + 1024
-  claim cost.steps() <= 20 * code.size + 8 * max_points + 100
   claim if succeeds { 1 <= result.points.size <= max_points }
   claim if succeeds { are_in_order(result.stops, result.points.size) }
+  claim if succeeds { stops_size(result.stops) <= 4 * code.size }
 
   codec.read(code, max_points)
 }

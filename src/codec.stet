@@ -5,7 +5,7 @@ import ./errors { DecodeError }
 import ./folding { fold }
 import ./layout { Outline }
 import ./moves { unfold }
-import ./route { Route }
+import ./route { Route, stops_size }
 
 pub fn write(route: Route) -> Text {
   require route.is_sound()
@@ -26,6 +26,7 @@ pub fn read(code: Str, max_points: Size) -> Route {
   claim never panics
   claim terminates
   claim if succeeds { result.is_sound() and result.points.size <= max_points }
+  claim if succeeds { stops_size(result.stops) <= 4 * code.size }
 
   outline = layout.read(digits.read(code))
   route = Route { points: unfold(outline.moves, max_points), stops: outline.stops }

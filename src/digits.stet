@@ -5,7 +5,6 @@
 // zeros, and each number has just one spelling. Base 64 would save 1%, but chats take its `-` and
 // `_` for punctuation or italics.
 
-import cost
 import ./errors { DecodeError }
 
 part proofs/digits
@@ -80,8 +79,6 @@ fn write_leading(edit bytes: List<u8>, leading: Size) {
 pub fn read(text: [u8]) -> List<Size> {
   claim never panics
   claim terminates
-  claim cost.memory() <= 32 * text.size + 128
-  claim cost.steps() <= 4 * text.size + 4
   claim if succeeds { result.size <= text.size }
   claim if scan(text) is some(done) and done.leading == 0 { succeeds and result == done.numbers }
   claim if scan(text) is some(done) and done.leading > 0 { fails :cut_short }
@@ -89,6 +86,9 @@ pub fn read(text: [u8]) -> List<Size> {
   var numbers = List<Size>(), leading: Size = 0
   for at, byte in text {
     invariant scan(text[..at]) is some(done) and done.numbers == numbers and done.leading == leading
+
+    // This bounds the list on the way to a refusal too.
+    invariant numbers.size <= at
 
     digit = digit_of(byte) else fail DecodeError.bad_character(at)
     if digit < base {

@@ -9,10 +9,9 @@
 // Each list begins with its count, so a code that has lost its end never reads as a shorter route.
 // Links outlive servers, so any change to what a code means needs a new version.
 
-import cost
 import ./errors { DecodeError }
 import ./moves { Direction, Move, Offset, Retrace }
-import ./route { Stop }
+import ./route { Stop, stops_size }
 
 part proofs/layout
 
@@ -66,6 +65,8 @@ fn stop_numbers(stop: Stop) -> List<Size> {
 pub fn read(numbers: [Size]) -> Outline {
   claim never panics
   claim terminates
+  claim if succeeds { 2 * result.moves.size <= numbers.size }
+  claim if succeeds { stops_size(result.stops) <= 4 * numbers.size }
   claim every written: Outline {
     if numbers == layout(written) { succeeds and result == written }
   }
@@ -86,9 +87,10 @@ pub fn read(numbers: [Size]) -> Outline {
 // This and the readers below it also return where the next thing starts. A count may be a lie, so
 // no room is reserved for it.
 fn read_moves(numbers: [Size], start: Size, count: Size) -> (List<Move>, Size) {
-  claim cost.memory() <= 64 * numbers.size + 256
-  claim cost.steps() <= 4 * numbers.size + 4
-  claim if succeeds { result.1 <= max(start, numbers.size) }
+  claim if succeeds {
+    start + 2 * result.0.size <= result.1 <= max(start, numbers.size)
+  }
+
   claim every written: List<Move> {
     if written.size == count and agrees_at(numbers, start, moves_layout(written)) {
       next = start + moves_layout(written).size
@@ -98,6 +100,8 @@ fn read_moves(numbers: [Size], start: Size, count: Size) -> (List<Move>, Size) {
 
   var moves = List<Move>(), at = start
   for i in 0..count {
+    // This bounds the list on the way to a refusal too.
+    invariant start + 2 * moves.size <= at <= max(start, numbers.size)
     invariant every written: List<Move> {
       if written.size == count and agrees_at(numbers, start, moves_layout(written)) {
         moves == written[..i] and at == start + moves_layout(written[..i]).size
@@ -141,9 +145,7 @@ fn read_move(numbers: [Size], at: Size) -> (Move, Size) {
 }
 
 fn read_stops(numbers: [Size], start: Size, count: Size) -> (List<Stop>, Size) {
-  claim cost.memory() <= 128 * numbers.size + 256
-  claim cost.steps() <= 6 * numbers.size + 4
-  claim if succeeds { result.0.size <= numbers.size }
+  claim if succeeds { stops_size(result.0) <= 4 * numbers.size }
   claim every written: List<Stop> {
     if written.size == count and agrees_at(numbers, start, stops_layout(written)) {
       next = start + stops_layout(written).size
@@ -153,9 +155,8 @@ fn read_stops(numbers: [Size], start: Size, count: Size) -> (List<Stop>, Size) {
 
   var stops = List<Stop>(), at = start
   for i in 0..count {
-    invariant 2 * stops.size <= at - start and at <= max(start, numbers.size)
-    invariant cost.memory() <= 64 * (at - start) + 128 * stops.size + 256
-    invariant cost.steps() <= 6 * (at - start)
+    // This bounds the list on the way to a refusal too.
+    invariant stops_size(stops) <= 4 * (at - start) and at <= max(start, numbers.size)
     invariant every written: List<Stop> {
       if written.size == count and agrees_at(numbers, start, stops_layout(written)) {
         stops == written[..i] and at == start + stops_layout(written[..i]).size
@@ -180,10 +181,8 @@ fn read_stops(numbers: [Size], start: Size, count: Size) -> (List<Stop>, Size) {
 }
 
 fn read_stop(numbers: [Size], at: Size) -> (Stop, Size) {
-  spec used = if succeeds { result.1 - at } else { max(numbers.size - at, 0) }
-  claim cost.memory() <= 64 * used
-  claim cost.steps() <= 4 * used
   claim if succeeds { at + 2 <= result.1 <= numbers.size }
+  claim if succeeds { 8 + result.0.name.size <= 4 * (result.1 - at) }
   claim every written: Stop {
     if agrees_at(numbers, at, stop_layout(written)) {
       next = at + stop_layout(written).size

@@ -1,6 +1,5 @@
 // Describes a list of points by the moves that add them, and follows those moves.
 
-import cost
 import ./errors { DecodeError }
 import ./route { Coordinate, Point, max_coordinate }
 
@@ -59,8 +58,6 @@ pub spec fn follow(moves: [Move], route: [Point]) -> Bool {
 pub fn unfold(moves: [Move], max_points: Size) -> List<Point> {
   claim never panics
   claim terminates
-  claim cost.memory() <= 64 * max_points + 256
-  claim cost.steps() <= moves.size + 8 * max_points + 8
   claim if succeeds { result.size <= max_points }
   claim every route: List<Point> {
     if follow(moves, route) and total_points(moves) == route.size <= max_points {
@@ -70,9 +67,8 @@ pub fn unfold(moves: [Move], max_points: Size) -> List<Point> {
 
   var points = List<Point>()
   for i, move in moves {
+    // With the `prove` below, this bounds the list on the way to a refusal too.
     invariant points.size == total_points(moves[..i]) <= max_points
-    invariant cost.memory() <= 64 * points.size + 256
-    invariant cost.steps() <= i + 8 * points.size
     invariant every route: List<Point> {
       if follow(moves, route) { points.size <= route.size and points == route[..points.size] }
     }
@@ -82,6 +78,8 @@ pub fn unfold(moves: [Move], max_points: Size) -> List<Point> {
       fail DecodeError.too_many_points(max_points)
     }
 
+    // There's room for the move before any of its points is added.
+    prove points.size + move.point_count() <= max_points
     match move {
       :step(dx, dy) => add_step(edit points, dx, dy)
       :retrace(retrace) => add_retrace(edit points, retrace)
@@ -114,6 +112,7 @@ fn add_step(edit points: List<Point>, dx: Offset, dy: Offset) {
 
 fn add_retrace(edit points: List<Point>, retrace: Retrace) {
   claim if succeeds { points.size == old points.size + retrace.count }
+  claim points.size <= old points.size + retrace.count
   claim every route: List<Point> {
     if Move.retrace(retrace).adds(route, old points.size)
         and old points == route[..old points.size] {

@@ -48,6 +48,9 @@ pub spec fn is_first_misplaced(stops: [Stop], point_count: Int, index: Size) -> 
     and not are_in_order(stops[..=index], point_count)
 }
 
+// A measure of the room that stops take: the bytes of their names, and 8 more for each.
+pub spec fn stops_size(stops: [Stop]) -> Int { stops.sum(stop => 8 + stop.name.size) }
+
 pub fn Route.is_sound(self) -> Bool {
   claim result == (@points.size > 0 and are_in_order(@stops, @points.size))
 

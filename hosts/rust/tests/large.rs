@@ -189,9 +189,26 @@ fn a_code_for_billions_of_laps_is_refused_before_they_are_made() {
     ));
 }
 
-/// The proof of this bound is about a model of memory, so this tries it on the real build.
+/// The most memory that README.md says `decode` takes. The last term is there because a build may
+/// give each of its six lists up to 4 KB before the loop that fills it.
+fn promised_memory(code: &str, max_points: usize) -> Limits {
+    Limits::new().memory((224 * code.len() + 64 * max_points + 25 * 1024) as u64)
+}
+
 #[test]
-fn the_hungriest_codes_decode_within_the_proved_memory() {
+fn no_room_is_made_for_a_count_that_lies() {
+    // These promise about a million moves, stops and letters.
+    for code in ["b999a", "bbca999a", "bbcaba999a"] {
+        let outcome = promised_memory(code, 1).run(|| decode(code, 1));
+        assert!(
+            matches!(outcome, Err(Error::Failed(DecodeError::CutShort))),
+            "{code}: {outcome:?}"
+        );
+    }
+}
+
+#[test]
+fn the_hungriest_codes_decode_within_the_promised_memory() {
     // A list has the most room to spare just after it has doubled.
     let many = (1 << 16) + 1;
     let here = Point { x: 0, y: 0 };
@@ -209,9 +226,7 @@ fn the_hungriest_codes_decode_within_the_proved_memory() {
     ];
     for (track, stops) in hikes {
         let code = encode(&track, &stops, MILLION).unwrap().code;
-        let bound = 224 * code.len() + 64 * track.len() + 1024;
-        let route = Limits::new()
-            .memory(bound as u64)
+        let route = promised_memory(&code, track.len())
             .run(|| decode(&code, track.len()))
             .unwrap();
         assert!(route.points == track && route.stops == stops);
