@@ -46,7 +46,7 @@ Of `encode`, for every track, list of stops and limit:
 
 Of `decode`, whatever the text:
 - It never panics or loops forever. A route that it returns has from 1 to `max_points` points, and its stops are on it and in order.
-- What it builds is bounded, even on the way to a refusal. It never holds more than `max_points` points, one number for each byte of the code, one move or stop for every two bytes, or four bytes of names for each.
+- What it builds is bounded, even on the way to a refusal. It never holds more than `max_points` points, one number for each byte of the code, one move and one stop for every two bytes, or names that take more than four times the code's size.
 
 ## Where the proofs stop
 - They suppose that memory doesn't run out, and set no limit on how long a call takes, or on the memory that `encode` takes.

@@ -114,6 +114,7 @@ fn read_moves(numbers: [Size], start: Size, count: Size) -> (List<Move>, Size) {
           and at + move_layout(written[i]).size <= start + moves_layout(written).size
       }
     } by {
+      // The next move stands where those before it end.
       agrees_on_move(numbers, start, written, i)
     }
 
