@@ -1,9 +1,11 @@
 //! Runs the built caller as a person would.
+use std::ffi::OsStr;
 use std::io::Write;
+use std::os::unix::ffi::OsStrExt;
 use std::process::{Command, Stdio};
 
 /// Returns what the command printed, or its complaint if it failed.
-fn run(args: &[&str], input: &str) -> Result<String, String> {
+fn run(args: &[impl AsRef<OsStr>], input: &str) -> Result<String, String> {
     let mut child = Command::new(env!("CARGO_BIN_EXE_trail-link"))
         .args(args)
         .stdin(Stdio::piped())
@@ -63,5 +65,14 @@ fn a_refusal_says_why() {
     assert_eq!(
         run(&["decode", "bdcaw"], "").unwrap_err(),
         "the end of the code is missing\n"
+    );
+}
+
+#[test]
+fn a_link_that_isnt_utf8_is_refused() {
+    let link = OsStr::from_bytes(b"https://trails.example/t/bd\xff");
+    assert_eq!(
+        run(&["decode".as_ref(), link], "").unwrap_err(),
+        "the code has something other than a letter or a digit at offset 2\n"
     );
 }
