@@ -13,7 +13,11 @@ const MAX_POINTS: usize = 1_000_000;
 type Result<T> = std::result::Result<T, Box<dyn Error>>;
 
 fn main() -> ExitCode {
-    let args: Vec<String> = env::args().skip(1).collect();
+    // A byte that isn't UTF-8 becomes U+FFFD, which no code or limit can hold.
+    let args: Vec<String> = env::args_os()
+        .skip(1)
+        .map(|arg| arg.to_string_lossy().into_owned())
+        .collect();
     let outcome = match args.as_slice() {
         [command, limit] if command == "encode" => print_link(limit),
         [command, link] if command == "decode" => print_hike(link),
