@@ -226,3 +226,14 @@ test "at every limit, the points that stay are the model's" (seed: u64) {
     }
   }
 }
+
+test "one more character doesn't spoil a route that has lost a loop" {
+  track = tour([3, 0, 4, 3, 1, 3, 5])
+  expect encode(track, [], 26).deviation == 553
+  expect encode(track, [], 27).deviation <= 553
+}
+
+test "one more character doesn't spoil a route that only fits by folding" {
+  track = tour([0, 3, 4, 4, 4, 3, 1, 0, 2, 1, 3, 1, 0, 0, 1, 2])
+  expect encode(track, [], 20).deviation <= encode(track, [], 19).deviation
+}
