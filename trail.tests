@@ -237,3 +237,22 @@ test "one more character doesn't spoil a route that only fits by folding" {
   track = tour([0, 3, 4, 4, 4, 3, 1, 0, 2, 1, 3, 1, 0, 0, 1, 2])
   expect encode(track, [], 20).deviation <= encode(track, [], 19).deviation
 }
+
+type StopCount = Int where 0 <= it <= 2
+
+// These tracks keep coming back to a place, so an added point may shorten a code or spoil a route.
+test "more room never gives a worse route" (seed: u64, stop_count: StopCount) {
+  set_time_limit(120s)
+  var rng = random.new(seed)
+  for _ in 0..5 {
+    track = tour(List.filled_by(40, _ => rng.below(6)))
+    indexes = List.filled_by(stop_count, _ => rng.below(track.size)).sorted()
+    stops = indexes.map(at => Stop { at, name: "" })
+    var least = Int.max_value()
+    for limit in 0..70 {
+      encoded = encode(track, stops, limit) catch :too_long(_) { continue }
+      expect encoded.deviation <= least
+      least = encoded.deviation
+    }
+  }
+}
