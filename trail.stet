@@ -145,7 +145,7 @@ fn best_cut(
   claim keeps_required(track, stops, result) and code_through(track, stops, result).size <= limit
 
   // The first step to a place takes at least two characters.
-  ranking = rank(track, required, grouping, max_groups: limit / 2)
+  ranking = rank(track, stops, grouping, max_groups: limit / 2)
 
   // A binary search. An added point can shorten a code by completing a retrace, so this may miss a
   // later cut that fits, but it only returns one that it has tried.

@@ -108,6 +108,20 @@ pub fn deviation(track: [Point], kept: [Size]) -> Size {
     legs_near_by_squares(track, kept, max(result - 1, 0))
   }
 
+  worst = worst_square(track, kept)
+  root = worst.isqrt()
+  if root * root == worst { root } else { root + 1 }
+}
+
+// The square of that distance, rounded up.
+pub fn worst_square(track: [Point], kept: [Size]) -> Square {
+  proved require are_rising(kept, track.size)
+  claim every square: Int {
+    if square >= 0 {
+      (result <= square) == legs_are_within(track, kept, kept.size, square)
+    }
+  }
+
   var worst: Square = 0
   for leg in 1..kept.size {
     invariant every square: Int {
@@ -119,6 +133,5 @@ pub fn deviation(track: [Point], kept: [Size]) -> Size {
     worst = max(worst, farthest(track, kept[leg - 1], kept[leg]).square)
   }
 
-  root = worst.isqrt()
-  if root * root == worst { root } else { root + 1 }
+  worst
 }

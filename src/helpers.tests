@@ -1,8 +1,10 @@
-import ./route { Coordinate, Point }
+import ./route { Coordinate, Point, Stop }
 
 pub fn path(pairs: [(Coordinate, Coordinate)]) -> List<Point> {
   pairs.map(((x, y)) => Point { x, y })
 }
+
+pub fn stops_at(indexes: [Size]) -> List<Stop> { indexes.map(at => Stop { at, name: "stop {at}" }) }
 
 // With so few places, a generated track often retraces itself.
 pub type Place = Int where 0 <= it < 6

@@ -3,8 +3,9 @@
 // This is the Douglas–Peucker order: starting from the required points, the one that matters most
 // is the one that's farthest from its leg.
 
-import ./geometry { Farthest, Square, farthest }
-import ./route { Point }
+import ./geometry { Farthest, Square, farthest, worst_square }
+import ./route { Point, Stop, are_in_order }
+import ./thinning { kept_indexes }
 import ./visits { are_rings, previous_visits }
 
 pub type Grouping =
@@ -23,9 +24,8 @@ pub data Ranking {
 }
 
 // Ranks up to `max_groups` groups of points. Those that change nothing are left out.
-// `required` has to rise from the track's first index to its last.
-pub fn rank(track: [Point], required: [Size], grouping: Grouping, max_groups: Size) -> Ranking {
-  proved require every at in required { at < track.size }
+pub fn rank(track: [Point], stops: [Stop], grouping: Grouping, max_groups: Size) -> Ranking {
+  proved require track.size > 0, are_in_order(stops, track.size)
   claim never panics
   claim terminates
   claim every at in result.order { at < track.size }
@@ -36,22 +36,30 @@ pub fn rank(track: [Point], required: [Size], grouping: Grouping, max_groups: Si
     :by_visit => List.filled_by(track.size, at => at)  // Each point is alone in its ring.
   }
 
+  required = kept_indexes(track, stops, [])
   var sketch = Sketch { is_kept: List.filled(track.size, false) }
   sketch.keep(track, required)
 
-  var least_square = sketch.worst()?.square else 0
+  var least_square = worst_square(track, required)
   var order = required.flat_map(at => sketch.other_visits(previous, at)), cuts = List<Size>()
   sketch.keep(track, order)
 
   for _ in 0..=max_groups {
     worst = sketch.worst()
-    square = worst?.square else 0
+    var square = worst?.farthest.square else 0
+
+    // A leg that ends where it began is left out of the route, unless both its ends are required.
+    // Its points then belong to a longer leg, which may pass closer, so the route is measured.
+    if worst is some(leg) and track[leg.from] == track[leg.to] {
+      square = worst_square(track, kept_indexes(track, stops, order))
+    }
+
     if square <= least_square {
       least_square = square
       cuts.push(order.size)
     }
 
-    at = worst?.at else break
+    at = worst?.farthest.at else break
     visits = [at] + sketch.other_visits(previous, at)
     sketch.keep(track, visits)
     order.extend(visits)
@@ -122,12 +130,12 @@ fn Sketch.measure(edit self, track: [Point], from: Size, to: Size) {
   if leg.farthest.square > 0 { @legs.push(leg, is_worse) }
 }
 
-// The point that's farthest from its leg, or none if they're all on their legs.
-fn Sketch.worst(edit self) -> Farthest? {
-  claim if result is some(worst) { worst.at < @is_kept.size }
+// The leg that misses a point by the most, or none if all the points are on their legs.
+fn Sketch.worst(edit self) -> Leg? {
+  claim if result is some(leg) { leg.from <= leg.farthest.at <= leg.to < @is_kept.size }
 
   while @legs.peek() is some(leg) {
-    if not @is_kept[leg.from + 1..leg.to].has(true) { return leg.farthest }
+    if not @is_kept[leg.from + 1..leg.to].has(true) { return leg }
     @legs.pop(is_worse)
   }
 

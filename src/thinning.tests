@@ -1,6 +1,4 @@
-import ./helpers { tour }
-
-fn stops_at(indexes: [Size]) -> List<Stop> { indexes.map(at => Stop { at, name: "stop {at}" }) }
+import ./helpers { stops_at, tour }
 
 test "the start, the finish and the stops are kept once each, with any extras" {
   track = tour([0, 1, 2, 3, 4, 5])
