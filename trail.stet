@@ -148,11 +148,18 @@ fn best_cut(
   ranking = rank(track, stops, grouping, max_groups: limit / 2)
 
   // A binary search. An added point can shorten a code by completing a retrace, so this may miss a
-  // later cut that fits, but it only returns one that it has tried.
-  var best = copy required, low = 0, high = ranking.cuts.size
+  // later cut that fits, but it only returns one that it has tried. It spans as many cuts as the
+  // track could have, however few were ranked. That way every limit tries them in the same order,
+  // and a larger limit never ends at an earlier cut.
+  var best = copy required, low = 0, high = track.size
   while low < high {
     middle = (low + high) / 2
-    kept = kept_indexes(track, stops, ranking.order[..ranking.cuts[middle]])
+    cut = ranking.cuts.get(middle) else {
+      high = middle
+      continue
+    }
+
+    kept = kept_indexes(track, stops, ranking.order[..cut])
     if code_through(track, stops, kept).size <= limit {
       best = kept
       low = middle + 1
