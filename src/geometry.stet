@@ -108,12 +108,18 @@ pub fn deviation(track: [Point], kept: [Size]) -> Size {
     legs_near_by_squares(track, kept, max(result - 1, 0))
   }
 
-  worst = worst_square(track, kept)
-  root = worst.isqrt()
-  if root * root == worst { root } else { root + 1 }
+  root_rounded_up(worst_square(track, kept))
 }
 
-// The square of that distance, rounded up.
+fn root_rounded_up(square: Square) -> Size {
+  claim square <= result * result
+  claim if result > 0 { (result - 1) * (result - 1) < square }
+
+  root = square.isqrt()
+  if root * root == square { root } else { root + 1 }
+}
+
+// The square of the deviation, rounded up.
 pub fn worst_square(track: [Point], kept: [Size]) -> Square {
   proved require are_rising(kept, track.size)
   claim every square: Int {
