@@ -101,7 +101,10 @@ fn square_between(a: Point, b: Point) -> Square {
 // the points at the indexes `kept` remain.
 pub fn deviation(track: [Point], kept: [Size]) -> Size {
   proved require are_rising(kept, track.size)
-  claim legs_are_near(track, kept, result) by { legs_near_by_squares(track, kept, result) }
+  claim legs_are_near(track, kept, result) by {
+    // The code compares squares, and the claim speaks of a spot on the leg.
+    legs_near_by_squares(track, kept, result)
+  }
 
   // It's the least such number.
   claim if result > 0 { not legs_are_near(track, kept, result - 1) } by {
