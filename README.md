@@ -54,7 +54,7 @@ Of `decode`, whatever the text:
 - Where a track comes back to a place, a route may match its visits in more than one way. The deviation is the least for one such match, and another may give a smaller one.
 - The length of a code is whatever this library's writer makes it. Nothing proves that it's short.
 - A code that was changed in any other way than losing its end may decode to another route.
-- That a coordinate from Rust is on the grid is checked at run time, and one that isn't comes back as `Error::Call`.
+- They cover coordinates on the grid, and a limit, a `max_points` or a stop's index of up to 2^56. Those are checked on every call from Rust, and anything else, such as a limit of `usize::MAX`, comes back as `Error::Call`.
 
 ## What's only tested
 - That the points which are dropped are those that matter least. Tracks that never come back to a place are compared with a plain model, and the rest have examples.

@@ -1,6 +1,6 @@
 //! Calls the library as a server would.
 use stet_trail::stet::Error;
-use stet_trail::{decode, encode, DecodeError, EncodeError, Point};
+use stet_trail::{decode, encode, DecodeError, EncodeError, Point, Stop};
 
 #[test]
 fn failures_arrive_as_their_own_types() {
@@ -41,4 +41,28 @@ fn a_point_off_the_grid_is_rejected() {
         ),
         Err(Error::Call(_))
     ));
+}
+
+#[test]
+fn a_limit_or_an_index_over_2_to_the_56_is_rejected() {
+    let (track, most) = ([Point { x: 1, y: 2 }], 1 << 56);
+    let stop = |at| Stop {
+        at,
+        name: "hut".into(),
+    };
+    let code = encode(&track, &[], most).unwrap().code;
+    assert_eq!(decode(&code, most).unwrap().points, track);
+    assert!(matches!(
+        encode(&track, &[stop(most)], 99),
+        Err(Error::Failed(EncodeError::MisplacedStop(0)))
+    ));
+
+    for size in [most + 1, usize::MAX] {
+        assert!(matches!(encode(&track, &[], size), Err(Error::Call(_))));
+        assert!(matches!(decode(&code, size), Err(Error::Call(_))));
+        assert!(matches!(
+            encode(&track, &[stop(size)], 99),
+            Err(Error::Call(_))
+        ));
+    }
 }
