@@ -58,10 +58,11 @@ Of `decode`, whatever the text:
 
 ## What's only tested
 - That the points which are dropped are those that matter least. Tracks that never come back to a place are compared with a plain model, and the rest have examples.
+- That a larger limit never gives a larger deviation.
 - That retraced stretches make the code shorter, and that the latest 32 visits are searched for them. Folding is compared with a plain model too.
 - The exact characters of the format, so that codes which were already sent keep their meaning.
 - That `decode` takes at most 224 bytes for each byte of the code, plus 64 times `max_points`, plus 25 KB. That's under 7 MB for 2,000 characters and 100,000 points. The route that Rust gets is a copy on top of that.
 - The Rust caller.
 
 ## Speed
-With a limit of 2,000 characters, a hike of 5,000 points took 5 ms to encode, and one of a million took half a second. At worst the time grows with the points times the limit: a million points in a contrived zigzag took 11 s. So bound the size of the tracks that you accept.
+With a limit of 2,000 characters, a hike of 5,000 points took 5 ms to encode, and one of a million took half a second. At worst the time grows with the points times the limit: a million points took 4 to 11 s where they jittered in one spot, looped from one place, or made even switchbacks or one long diagonal. So bound the size of the tracks that you accept.
