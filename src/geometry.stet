@@ -93,8 +93,13 @@ fn scaled_square(p: Point, a: Point, b: Point) -> i128 {
 // A loop's leg ends where it starts, and has no length to divide by.
 fn scale(a: Point, b: Point) -> Int { max(square_between(a, b), 1) }
 
-fn square_between(a: Point, b: Point) -> Square {
+pub fn square_between(a: Point, b: Point) -> Square {
   (a.x - b.x) * (a.x - b.x) + (a.y - b.y) * (a.y - b.y)
+}
+
+// Whether two points are no more than `reach` apart.
+pub fn is_within(a: Point, b: Point, reach: Int) -> Bool {
+  square_between(a, b) <= i128(reach) * reach
 }
 
 // The greatest distance from a point of the track to the leg that replaces it, rounded up, if only
