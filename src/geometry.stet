@@ -119,6 +119,20 @@ pub fn deviation(track: [Point], kept: [Size]) -> Size {
   root_rounded_up(worst_square(track, kept))
 }
 
+// The deviation of a route whose `points` stand for the track's points at the indexes `kept`. It
+// covers both how far those were moved, and how far the others are from the legs that replace them.
+pub fn deviation_from(points: [Point], track: [Point], kept: [Size]) -> Size {
+  proved require are_rising(kept, track.size), points.size == kept.size
+
+  var moved = copy track, worst_move: Square = 0
+  for i, at in kept {
+    moved[at] = points[i]
+    worst_move = max(worst_move, square_between(track[at], points[i]))
+  }
+
+  max(root_rounded_up(worst_move), deviation(moved, kept))
+}
+
 fn root_rounded_up(square: Square) -> Size {
   claim square <= result * result
   claim if result > 0 { (result - 1) * (result - 1) < square }

@@ -33,3 +33,24 @@ test "a deviation is the model's distance, rounded up" (a: Point, p: Point, b: P
   distance = distance_to_leg(p, a, b)
   expect distance - float_error <= F64(deviation([a, p, b], [0, 2])) < distance + 1.0 + float_error
 }
+
+test "a point with a stand-in is measured to it, even if it's on one of the route's legs" {
+  track = path([(0, 0), (50, 0), (53, 0), (100, 0)])
+  expect deviation_from(path([(0, 0), (53, 0), (100, 0)]), track, [0, 1, 3]) == 3
+}
+
+test "a dropped point is measured to the leg between the stand-ins" {
+  track = path([(0, 0), (50, -4), (100, 0)])
+  expect deviation_from(path([(0, 3), (100, 3)]), track, [0, 2]) == 7
+}
+
+test "with stand-ins, a deviation is the model's worst distance, rounded up" (
+  track: [Point; 3],
+  a: Point,
+  b: Point,
+) {
+  moves = max(distance_to_leg(track[0], a, a), distance_to_leg(track[2], b, b))
+  distance = max(moves, distance_to_leg(track[1], a, b))
+  measured = F64(deviation_from([a, b], track, [0, 2]))
+  expect distance - float_error <= measured < distance + 1.0 + float_error
+}
