@@ -1,3 +1,4 @@
+import random
 import ./route { Coordinate, Point, Stop }
 
 pub fn path(pairs: [(Coordinate, Coordinate)]) -> List<Point> {
@@ -11,6 +12,12 @@ pub type Place = Int where 0 <= it < 6
 
 pub fn tour(places: [Place]) -> List<Point> {
   places.map(place => Point { x: place % 3 * 700, y: place / 3 * 900 })
+}
+
+// A drawn tour whose visits to a place differ by up to `noise` in each coordinate.
+pub fn recorded_tour(edit rng: random.Rng, size: Size, noise: Size) -> List<Point> {
+  tour(List.filled_by(size, _ => rng.below(6)))
+    .map(point => Point { x: point.x + rng.below(noise + 1), y: point.y + rng.below(noise + 1) })
 }
 
 // A plain model of the distance from p to a leg, in floats.

@@ -69,7 +69,6 @@ pub fn passes_by(track: [Point], blocks: [Bounds], place: Point, reach: Size) ->
 pub fn middle_pass(track: [Point], blocks: [Bounds], at: Size, reach: Size) -> Size {
   proved require at < track.size
 
-  // This point comes first, so that it wins a tie.
   nearest = [at] + passes_by(track, blocks, track[at], reach).map(pass => pass.nearest)
   Bounds { low, high } = bounds_of(nearest.map(i => track[i]))
   middle = Point { x: (low.x + high.x) / 2, y: (low.y + high.y) / 2 }

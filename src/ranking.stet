@@ -3,7 +3,8 @@
 // This is the Douglas–Peucker order: starting from the required points, the one that matters most
 // is the one that's farthest from its leg.
 
-import ./geometry { Farthest, Square, farthest, worst_square }
+import ./geometry { Farthest, Square, farthest, is_within, square_between, worst_square }
+import ./passes { Pass, block_bounds, middle_pass, passes_by }
 import ./route { Point, Stop, are_in_order }
 import ./thinning { kept_indexes }
 import ./visits { are_rings, previous_visits }
@@ -66,6 +67,105 @@ pub fn rank(track: [Point], stops: [Stop], grouping: Grouping, max_groups: Size)
   }
 
   Ranking { order, cuts }
+}
+
+// Ranks up to `max_groups` groups of points, where a group has a point from each pass by a place,
+// and one of them stands in for the rest. So the passes keep the same points, and fold.
+//
+// It also returns the track with each ranked point moved to its stand-in.
+pub fn rank_passes(
+  track: [Point],
+  stops: [Stop],
+  tolerance: Size,
+  max_groups: Size,
+) -> (Ranking, List<Point>) {
+  proved require track.size > 0, are_in_order(stops, track.size)
+
+  required = kept_indexes(track, stops, [])
+  var sketch = Sketch { is_kept: List.filled(track.size, false) }
+  sketch.keep(track, required)
+
+  blocks = block_bounds(track)
+  var least_square = worst_square(track, required)
+  var merger = Merger { sketch, moved: copy track }, cuts = List<Size>()
+
+  // A stop can't move, so it stands in for the other passes. But if it's out of reach of some laps,
+  // moving just the rest would make the laps differ, which costs more than one break at the stop.
+  stop_reach = reach_for(tolerance, least_square)
+  for at in required {
+    if at == 0 or at == track.size - 1 { continue }
+    passes = passes_by(track, blocks, track[at], stop_reach)
+    if passes.all(pass => is_within(track[pass.nearest], track[at], stop_reach)) {
+      merger.merge(track, passes, at, stop_reach)
+    }
+  }
+
+  for _ in 0..=max_groups {
+    // A move is never undone, so once no leg is worse than one, more points can't help.
+    leg = merger.sketch.worst()
+    if leg is not some(worst) or worst.farthest.square <= merger.worst_move {
+      if merger.worst_move < least_square { cuts.push(merger.order.size) }
+      break
+    }
+
+    // A leg that ends where it began may be left out of the route, so it's no measure of a cut.
+    Farthest { at, square } = worst.farthest
+    if square < least_square and merger.moved[worst.from] != merger.moved[worst.to] {
+      least_square = square
+      cuts.push(merger.order.size)
+    }
+
+    reach = reach_for(tolerance, square)
+    stand_in = middle_pass(track, blocks, at, reach)
+    merger.merge(track, passes_by(track, blocks, track[stand_in], reach), stand_in, reach)
+
+    // The merge may have passed over this leg, which would then stay the worst for good.
+    if not merger.sketch.is_kept[worst.from + 1..worst.to].has(true) { merger.keep([at]) }
+  }
+
+  (Ranking { order: merger.order, cuts }, merger.moved)
+}
+
+// How far a point may be moved. To move one farther than the route strays would make it worse.
+fn reach_for(tolerance: Size, worst: Square) -> Size { min(tolerance, worst.isqrt()) }
+
+// A route so far, in which passes share their points.
+type Merger {
+  sketch: Sketch,
+  // The track, with the points in `order` moved to their stand-ins.
+  moved: List<Point>,
+  order: List<Size> = [],
+  worst_move: Square = 0,
+}
+
+// Keeps the nearest point of each pass, moved to the track's point at `stand_in`. It leaves out a
+// pass that doesn't come within reach, or that already has a point there.
+fn Merger.merge(edit self, track: [Point], passes: [Pass], stand_in: Size, reach: Size) {
+  place = track[stand_in]
+  var visits = List<Size>()
+  for pass in passes {
+    at = pass.nearest
+    if @sketch.is_kept[at] or not is_within(track[at], place, reach) { continue }
+    if @has_point_near(pass, place, reach) { continue }
+    @moved[at] = place
+    @worst_move = max(@worst_move, square_between(track[at], place))
+    visits.push(at)
+  }
+
+  @keep(visits)
+}
+
+fn Merger.has_point_near(self, pass: Pass, place: Point, reach: Size) -> Bool {
+  for at in pass.from..pass.to {
+    if @sketch.is_kept[at] and is_within(@moved[at], place, reach) { return true }
+  }
+
+  false
+}
+
+fn Merger.keep(edit self, indexes: [Size]) {
+  @sketch.keep(@moved, indexes)
+  @order.extend(indexes)
 }
 
 // The route so far.

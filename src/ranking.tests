@@ -1,5 +1,6 @@
-import ./geometry { deviation }
-import ./helpers { Place, path, stops_at, tour }
+import random
+import ./geometry { deviation, deviation_from }
+import ./helpers { Place, path, recorded_tour, stops_at, tour }
 
 const ridge = path([(0, 0), (10, 24), (20, 40), (30, 29), (40, 0), (50, 0), (60, 0)])
 
@@ -45,4 +46,45 @@ test "each cut is no worse than those before, and the last loses nothing" (place
   }
 
   expect least == 0
+}
+
+const there_and_back = path([(0, 0), (100, 50), (200, 0), (100, 47), (0, 3)])
+
+test "a recorded way back is ranked with the way out, and they share a point" {
+  (ranking, moved) = rank_passes(there_and_back, [], 3, 9)
+  expect ranking == Ranking { order: [2, 1, 3], cuts: [1, 3] }
+  expect moved == path([(0, 0), (100, 47), (200, 0), (100, 47), (0, 3)])
+}
+
+test "passes that are farther apart than the tolerance are ranked apart" {
+  expect rank_passes(there_and_back, [], 2, 9)
+    == (Ranking { order: [2, 1, 3], cuts: [1, 2, 3] }, there_and_back)
+}
+
+test "a stop stands in for the other pass, and never for another stop" {
+  expect rank_passes(there_and_back, stops_at([1]), 3, 9).1
+    == path([(0, 0), (100, 50), (200, 0), (100, 50), (0, 3)])
+  expect rank_passes(there_and_back, stops_at([1, 3]), 3, 9).1 == there_and_back
+}
+
+test "a stop that's out of reach of one lap stands in for none" {
+  laps = path([(0, 0), (100, 50), (200, 0), (100, 47), (0, 0), (100, 45), (200, 0)])
+  expect rank_passes(laps, stops_at([1]), 3, 9).1[3] != laps[1]
+}
+
+test "with stand-ins, each cut is no worse than those before" (seed: u64, tolerance: u8) {
+  var rng = random.new(seed)
+  track = recorded_tour(edit rng, 40, each(2, 20, 300))
+  stops = stops_at([rng.below(track.size)])
+  (ranking, moved) = rank_passes(track, stops, tolerance, track.size)
+
+  var least = deviation(track, kept_indexes(track, stops, []))
+  for cut in ranking.cuts {
+    kept = kept_indexes(moved, stops, ranking.order[..cut])
+    now = deviation_from(kept.map(at => moved[at]), track, kept)
+    expect now <= least
+    least = now
+  }
+
+  expect least <= tolerance
 }
