@@ -2,8 +2,10 @@
 
 import ./src/codec
 import ./src/errors { DecodeError, EncodeError }
-import ./src/geometry { Fraction, deviation, is_least_reach, is_near, is_near_spot, legs_are_near }
-import ./src/ranking { Grouping, rank }
+import ./src/geometry {
+  Fraction, deviation, deviation_from, is_least_reach, is_near, is_near_spot, legs_are_near,
+}
+import ./src/ranking { Ranking, rank, rank_passes }
 import ./src/route {
   Point, Route, Stop, are_in_order, are_rising, is_first_misplaced, misplaced_stop, stops_size,
 }
@@ -12,8 +14,9 @@ import ./src/thinning { has_required, is_thinned, keeps_required, kept_indexes, 
 pub data Encoded {
   // ASCII letters and digits, and no more of them than the limit.
   code: Text,
-  // The greatest distance from a point of the track to the leg that replaced it, rounded up to a
-  // whole unit of the grid. No point of the track is farther than this from the decoded route.
+  // The greatest distance from a point of the track to the leg or the stand-in that replaced it,
+  // rounded up to a whole unit of the grid. No point of the track is farther than this from the
+  // decoded route.
   deviation: Size,
 }
 
@@ -99,6 +102,24 @@ export fn encode(track: [Point], stops: [Stop], limit: Size) -> Encoded fails En
   encoded
 }
 
+// Encodes a recorded track, whose passes over one path never repeat exactly. A point may be
+// replaced by a stand-in, which is another of the track's points within `tolerance` of it, so that
+// the passes fold. Unless that makes the deviation smaller, the answer is `encode`'s.
+export fn encode_recorded(track: [Point], stops: [Stop], limit: Size, tolerance: Size) -> Encoded
+    fails EncodeError {
+  plain = encode(track, stops, limit)
+  if tolerance == 0 or plain.deviation == 0 { return plain }
+
+  (ranking, moved) = rank_passes(track, stops, tolerance, most_places(limit))
+  kept = best_cut(moved, stops, kept_indexes(track, stops, []), limit, ranking)
+  merged = Encoded {
+    code: code_through(moved, stops, kept),
+    deviation: deviation_from(kept.map(at => moved[at]), track, kept),
+  }
+
+  if merged.deviation < plain.deviation { merged } else { plain }
+}
+
 // Decodes a code from anyone. A short code can hold any number of laps, so `max_points` bounds the
 // time and memory that this takes. Pass the size of the longest track that you'd encode.
 export fn decode(code: Str, max_points: Size) -> Route fails DecodeError {
@@ -127,10 +148,14 @@ fn most_that_fit(track: [Point], stops: [Stop], required: [Size], limit: Size) -
 
   // Keeping every visit to a place lets retraced stretches fold. But where a hiker has milled
   // about, those visits can crowd out the rest of the hike, so the other way is tried too.
-  by_place = best_cut(track, stops, required, limit, :by_place)
-  by_visit = best_cut(track, stops, required, limit, :by_visit)
+  max_groups = most_places(limit)
+  by_place = best_cut(track, stops, required, limit, rank(track, stops, :by_place, max_groups))
+  by_visit = best_cut(track, stops, required, limit, rank(track, stops, :by_visit, max_groups))
   if deviation(track, by_visit) < deviation(track, by_place) { by_visit } else { by_place }
 }
+
+// The first step to a place takes at least two characters.
+fn most_places(limit: Size) -> Size { limit / 2 }
 
 // Returns the required points, and as many of the highest ranked as fit.
 fn best_cut(
@@ -138,14 +163,12 @@ fn best_cut(
   stops: [Stop],
   required: [Size],
   limit: Size,
-  grouping: Grouping,
+  ranking: Ranking,
 ) -> List<Size> {
   proved require are_in_order(stops, track.size), keeps_required(track, stops, required)
   proved require code_through(track, stops, required).size <= limit
+  proved require ranking.is_of(track.size)
   claim keeps_required(track, stops, result) and code_through(track, stops, result).size <= limit
-
-  // The first step to a place takes at least two characters.
-  ranking = rank(track, stops, grouping, max_groups: limit / 2)
 
   // A binary search. An added point can shorten a code by completing a retrace, so this may miss a
   // later cut that fits, but it only returns one that it has tried. It spans as many cuts as the

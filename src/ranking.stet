@@ -24,13 +24,17 @@ pub data Ranking {
   cuts: List<Size>,
 }
 
+// Whether the order has only indexes of a track of that size, and each cut is inside the order.
+pub spec fn Ranking.is_of(self, track_size: Int) -> Bool {
+  (every at in @order { at < track_size }) and every cut in @cuts { cut <= @order.size }
+}
+
 // Ranks up to `max_groups` groups of points. Those that change nothing are left out.
 pub fn rank(track: [Point], stops: [Stop], grouping: Grouping, max_groups: Size) -> Ranking {
   proved require track.size > 0, are_in_order(stops, track.size)
   claim never panics
   claim terminates
-  claim every at in result.order { at < track.size }
-  claim every cut in result.cuts { cut <= result.order.size }
+  claim result.is_of(track.size)
 
   previous: List<Size> = match grouping {
     :by_place => previous_visits(track)
