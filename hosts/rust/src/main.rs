@@ -2,9 +2,9 @@
 //!
 //! A hike is written with a line for each point: `X Y`, or `X Y NAME` if it's a stop.
 use std::{env, error::Error, io, process::ExitCode};
-use stet_trail::{decode, encode, Point, Stop};
+use stet_trail::{decode, encode_recorded, Point, Stop};
 
-const USAGE: &str = "usage: trail-link encode LIMIT < HIKE, or trail-link decode LINK";
+const USAGE: &str = "usage: trail-link encode LIMIT [TOLERANCE] < HIKE, or trail-link decode LINK";
 const PREFIX: &str = "https://trails.example/t/";
 
 /// The longest track that this caller takes, and so the longest route that its links can hold.
@@ -19,7 +19,8 @@ fn main() -> ExitCode {
         .map(|arg| arg.to_string_lossy().into_owned())
         .collect();
     let outcome = match args.as_slice() {
-        [command, limit] if command == "encode" => print_link(limit),
+        [command, limit] if command == "encode" => print_link(limit, "0"),
+        [command, limit, tolerance] if command == "encode" => print_link(limit, tolerance),
         [command, link] if command == "decode" => print_hike(link),
         _ => Err(USAGE.into()),
     };
@@ -33,11 +34,12 @@ fn main() -> ExitCode {
 }
 
 /// The limit is on the whole link, so the code gets what the prefix leaves.
-fn print_link(limit: &str) -> Result<()> {
+fn print_link(limit: &str, tolerance: &str) -> Result<()> {
     let limit: usize = limit.parse().map_err(|_| USAGE)?;
+    let tolerance: usize = tolerance.parse().map_err(|_| USAGE)?;
     let (track, stops) = parse_hike(&io::read_to_string(io::stdin())?)?;
     let room = limit.saturating_sub(PREFIX.len());
-    let encoded = encode(&track, &stops, room)
+    let encoded = encode_recorded(&track, &stops, room, tolerance)
         .map_err(|error| format!("can't make a code of up to {room} characters: {error}"))?;
     println!("{PREFIX}{}", encoded.code);
     println!("worst deviation: {}", encoded.deviation);

@@ -76,3 +76,39 @@ fn a_link_that_isnt_utf8_is_refused() {
         "the code has something other than a letter or a digit at offset 2\n"
     );
 }
+
+/// A zigzag ridge, whose way back was recorded at other points and a little to one side.
+fn out_and_back() -> String {
+    let ridge = |x: i32, raised| format!("{x} {}\n", 2 * (x % 200).min(200 - x % 200) + raised);
+    let way_out = (0..=400).map(|i| ridge(5 * i, 0));
+    let way_back = (0..500).map(|i| ridge(1998 - 4 * i, 3));
+    way_out.chain(way_back).collect()
+}
+
+#[test]
+fn a_tolerance_folds_a_recorded_way_back() {
+    let printed = run(&["encode", "145", "10"], &out_and_back()).unwrap();
+    let (link, deviation) = printed.split_once("\nworst deviation: ").unwrap();
+    assert!(link.len() <= 145 && deviation.trim().parse::<u32>().unwrap() <= 10);
+    let hike = open_link(&printed);
+    assert!(hike.starts_with("0 0\n") && hike.ends_with("\n2 7\n"));
+}
+
+#[test]
+fn without_a_tolerance_the_link_is_what_it_always_was() {
+    let printed = "https://trails.example/t/b3caFqL2FqL1FqL2FqL1FqL2FqL1FqL2FqL1FqL2FqL1FqL2FqL1FqL2\
+        ANhL1FlL0FpLlFpLmFpLlFpLmFpLlFpLmFpLlFpLmFpLlFpLmFpLlANoLmFhLla\nworst deviation: 165\n";
+    for args in [&["encode", "145"][..], &["encode", "145", "0"]] {
+        assert_eq!(run(args, &out_and_back()).unwrap(), printed);
+    }
+}
+
+#[test]
+fn a_tolerance_that_isnt_a_whole_number_gets_the_usage_message() {
+    for tolerance in ["-1", "ten", "1.5", ""] {
+        assert_eq!(
+            run(&["encode", "145", tolerance], "").unwrap_err(),
+            "usage: trail-link encode LIMIT [TOLERANCE] < HIKE, or trail-link decode LINK\n"
+        );
+    }
+}

@@ -1,6 +1,6 @@
 //! Calls the library as a server would.
 use stet_trail::stet::Error;
-use stet_trail::{decode, encode, DecodeError, EncodeError, Point, Stop};
+use stet_trail::{decode, encode, encode_recorded, DecodeError, EncodeError, Point, Stop};
 
 #[test]
 fn failures_arrive_as_their_own_types() {
@@ -65,4 +65,14 @@ fn a_limit_or_an_index_over_2_to_the_56_is_rejected() {
             Err(Error::Call(_))
         ));
     }
+}
+
+#[test]
+fn a_tolerance_is_bounded_as_the_limit_is() {
+    let track = [0, 500, 0].map(|y| Point { x: 1, y });
+    assert!(encode_recorded(&track, &[], 7, 1 << 56).is_ok());
+    assert!(matches!(
+        encode_recorded(&track, &[], 7, (1 << 56) + 1),
+        Err(Error::Call(_))
+    ));
 }
