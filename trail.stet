@@ -5,7 +5,7 @@ import ./src/errors { DecodeError, EncodeError }
 import ./src/geometry {
   Fraction, deviation, deviation_from, is_least_reach, is_near, is_near_spot, legs_are_near,
 }
-import ./src/ranking { Ranking, rank, rank_passes }
+import ./src/ranking { Ranking, most_places, rank, rank_passes }
 import ./src/route {
   Point, Route, Stop, are_in_order, are_rising, is_first_misplaced, misplaced_stop, stops_size,
 }
@@ -110,7 +110,7 @@ export fn encode_recorded(track: [Point], stops: [Stop], limit: Size, tolerance:
   plain = encode(track, stops, limit)
   if tolerance == 0 or plain.deviation == 0 { return plain }
 
-  (ranking, moved) = rank_passes(track, stops, tolerance, most_places(limit))
+  (ranking, moved) = rank_passes(track, stops, limit, tolerance)
   kept = best_cut(moved, stops, kept_indexes(track, stops, []), limit, ranking)
   merged = Encoded {
     code: code_through(moved, stops, kept),
@@ -153,9 +153,6 @@ fn most_that_fit(track: [Point], stops: [Stop], required: [Size], limit: Size) -
   by_visit = best_cut(track, stops, required, limit, rank(track, stops, :by_visit, max_groups))
   if deviation(track, by_visit) < deviation(track, by_place) { by_visit } else { by_place }
 }
-
-// The first step to a place takes at least two characters.
-fn most_places(limit: Size) -> Size { limit / 2 }
 
 // Returns the required points, and as many of the highest ranked as fit.
 fn best_cut(

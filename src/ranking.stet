@@ -3,10 +3,11 @@
 // This is the Douglas–Peucker order: starting from the required points, the one that matters most
 // is the one that's farthest from its leg.
 
+import ./codec
 import ./geometry { Farthest, Square, farthest, is_within, square_between, worst_square }
 import ./passes { Pass, block_bounds, middle_pass, passes_by }
 import ./route { Point, Stop, are_in_order }
-import ./thinning { kept_indexes }
+import ./thinning { kept_indexes, route_through }
 import ./visits { are_rings, previous_visits }
 
 pub type Grouping =
@@ -73,15 +74,15 @@ pub fn rank(track: [Point], stops: [Stop], grouping: Grouping, max_groups: Size)
   Ranking { order, cuts }
 }
 
-// Ranks up to `max_groups` groups of points, where a group has a point from each pass by a place,
-// and one of them stands in for the rest. So the passes keep the same points, and fold.
+// Ranks groups of points until their code outgrows `limit`. A group has a point from each pass by a
+// place, and one of them stands in for the rest. So the passes keep the same points, and fold.
 //
 // It also returns the track with each ranked point moved to its stand-in.
 pub fn rank_passes(
   track: [Point],
   stops: [Stop],
+  limit: Size,
   tolerance: Size,
-  max_groups: Size,
 ) -> (Ranking, List<Point>) {
   proved require track.size > 0, are_in_order(stops, track.size)
 
@@ -104,7 +105,7 @@ pub fn rank_passes(
     }
   }
 
-  for _ in 0..=max_groups {
+  for groups in 0..=most_places(limit) {
     // A move is never undone, so once no leg is worse than one, more points can't help.
     leg = merger.sketch.worst()
     if leg is not some(worst) or worst.farthest.square <= merger.worst_move {
@@ -119,6 +120,10 @@ pub fn rank_passes(
       cuts.push(merger.order.size)
     }
 
+    // With many laps, a group can cost a search of the whole track and many characters. The code is
+    // measured at the same times whatever the limit, so a larger one never ends the ranking sooner.
+    if groups.is_power_of_two() and merger.code_size(stops) > limit { break }
+
     reach = reach_for(tolerance, square)
     stand_in = middle_pass(track, blocks, at, reach)
     merger.merge(track, passes_by(track, blocks, track[stand_in], reach), stand_in, reach)
@@ -129,6 +134,9 @@ pub fn rank_passes(
 
   (Ranking { order: merger.order, cuts }, merger.moved)
 }
+
+// The first step to a place takes at least two characters.
+pub fn most_places(limit: Size) -> Size { limit / 2 }
 
 // How far a point may be moved. To move one farther than the route strays would make it worse.
 fn reach_for(tolerance: Size, worst: Square) -> Size { min(tolerance, worst.isqrt()) }
@@ -170,6 +178,10 @@ fn Merger.has_point_near(self, pass: Pass, place: Point, reach: Size) -> Bool {
 fn Merger.keep(edit self, indexes: [Size]) {
   @sketch.keep(@moved, indexes)
   @order.extend(indexes)
+}
+
+fn Merger.code_size(self, stops: [Stop]) -> Size {
+  codec.write(route_through(@moved, stops, kept_indexes(@moved, stops, @order))).size
 }
 
 // The route so far.

@@ -51,32 +51,32 @@ test "each cut is no worse than those before, and the last loses nothing" (place
 const there_and_back = path([(0, 0), (100, 50), (200, 0), (100, 47), (0, 3)])
 
 test "a recorded way back is ranked with the way out, and they share a point" {
-  (ranking, moved) = rank_passes(there_and_back, [], 3, 9)
+  (ranking, moved) = rank_passes(there_and_back, [], 99, 3)
   expect ranking == Ranking { order: [2, 1, 3], cuts: [1, 3] }
   expect moved == path([(0, 0), (100, 47), (200, 0), (100, 47), (0, 3)])
 }
 
 test "passes that are farther apart than the tolerance are ranked apart" {
-  expect rank_passes(there_and_back, [], 2, 9)
+  expect rank_passes(there_and_back, [], 99, 2)
     == (Ranking { order: [2, 1, 3], cuts: [1, 2, 3] }, there_and_back)
 }
 
 test "a stop stands in for the other pass, and never for another stop" {
-  expect rank_passes(there_and_back, stops_at([1]), 3, 9).1
+  expect rank_passes(there_and_back, stops_at([1]), 99, 3).1
     == path([(0, 0), (100, 50), (200, 0), (100, 50), (0, 3)])
-  expect rank_passes(there_and_back, stops_at([1, 3]), 3, 9).1 == there_and_back
+  expect rank_passes(there_and_back, stops_at([1, 3]), 99, 3).1 == there_and_back
 }
 
 test "a stop that's out of reach of one lap stands in for none" {
   laps = path([(0, 0), (100, 50), (200, 0), (100, 47), (0, 0), (100, 45), (200, 0)])
-  expect rank_passes(laps, stops_at([1]), 3, 9).1[3] != laps[1]
+  expect rank_passes(laps, stops_at([1]), 99, 3).1[3] != laps[1]
 }
 
 test "with stand-ins, each cut is no worse than those before" (seed: u64, tolerance: u8) {
   var rng = random.new(seed)
   track = recorded_tour(edit rng, 40, each(2, 20, 300))
   stops = stops_at([rng.below(track.size)])
-  (ranking, moved) = rank_passes(track, stops, tolerance, track.size)
+  (ranking, moved) = rank_passes(track, stops, 1_000, tolerance)
 
   var least = deviation(track, kept_indexes(track, stops, []))
   for cut in ranking.cuts {
@@ -87,4 +87,10 @@ test "with stand-ins, each cut is no worse than those before" (seed: u64, tolera
   }
 
   expect least <= tolerance
+}
+
+test "ranking ends soon after the code has outgrown the limit" {
+  // Each point takes six characters, so 16 of them are too many, though 40 places might fit.
+  zigzag = List.filled_by(100, i => Point { x: 1_000 * i, y: i % 2 * 1_000 })
+  expect rank_passes(zigzag, [], 80, 3).0.order.size == 16
 }
