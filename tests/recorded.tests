@@ -1,6 +1,8 @@
 // Tests of `encode_recorded`, as its callers see it.
 
-import ../src/helpers { path }
+import math { tau }
+import random
+import ../src/helpers { distance_to_leg, float_error, path, recorded_tour }
 import ../src/route { Point, Route, Stop }
 import ../trail { Encoded, decode, encode, encode_recorded }
 
@@ -99,4 +101,116 @@ test "a track that fits whole has no stand-ins" {
   track = path([(0, 0), (900, 0), (900, 900), (901, 1), (1, 1)])
   expect encode_recorded(track, [], 100, 10)
     == Encoded { code: "bfcaA5eacA5ceAZ4A5daa", deviation: 0 }
+}
+
+fn drawn_stops(edit rng: random.Rng, track: [Point], count: Size) -> List<Stop> {
+  List.filled_by(count, _ => rng.below(track.size)).sorted().map(at => Stop { at, name: "" })
+}
+
+// Records a walk round a loop of about 2,500, from each of these parts of a lap to the next. Each
+// stretch has its own spacing, and each point is up to 3 off in each coordinate.
+fn recorded_laps(edit rng: random.Rng, turns: [F64]) -> List<Point> {
+  var track = List<Point>()
+  for i in 1..turns.size {
+    laps = turns[i] - turns[i - 1]
+    count = rounded(laps.abs() * F64(400 + rng.below(300)))
+    for step in 0..count {
+      angle = tau * (turns[i - 1] + laps * F64(step) / F64(count))
+      radius = 350.0 + 60.0 * (3.0 * angle).sin()
+      track.push(Point {
+        x: rounded(radius * angle.cos()) + rng.below(7) - 3,
+        y: rounded(radius * angle.sin()) + rng.below(7) - 3,
+      })
+    }
+  }
+
+  track
+}
+
+test "passes fold in either direction, whole or in part, and on both sides of a stop" (seed: u64) {
+  set_time_limit(120s)
+  var rng = random.new(seed)
+  turns: List<F64> = each([0.0, 1.0, 2.0, 4.4], [0.0, 2.0, 0.0], [0.0, 0.7, 0.2, 1.5, 0.6, 2.0])
+  track = recorded_laps(edit rng, turns)
+  stops = drawn_stops(edit rng, track, 2)
+  expect encode_recorded(track, stops, 200, 15).deviation <= 15
+  expect encode(track, stops, 200).deviation > 15
+}
+
+test "a hundred laps fold, even with a bad first fix and a stop that's off the path" {
+  var rng = random.new(3)
+  var track = recorded_laps(edit rng, List.filled_by(101, lap => F64(lap)))
+  track[0].x += 14
+  track[20_000].y += 14
+  expect encode_recorded(track, [Stop { at: 20_000, name: "tap" }], 200, 15).deviation <= 15
+}
+
+fn distance(a: Point, b: Point) -> F64 { distance_to_leg(a, b, b) }
+
+// A slow model of the ticket's rules. It tries every way for the route's points to stand for the
+// track's, and returns the least deviation of those that are allowed, or infinity if none is.
+fn least_deviation(route: Route, track: [Point], stops: [Stop], tolerance: Size) -> F64 {
+  // For each point of the track, the least deviation so far if the route's latest stands for it.
+  var least = List.filled(track.size, F64.infinity())
+  if route.points[0] == track[0] { least[0] = 0.0 }
+  for i in 1..route.points.size {
+    (from, to) = (route.points[i - 1], route.points[i])
+    var next = List.filled(track.size, F64.infinity()), before = F64.infinity()
+    for at in 1..track.size {
+      before = min(least[at - 1], max(before, distance_to_leg(track[at - 1], from, to)))
+      is_fixed = at == track.size - 1 or stops.any(stop => stop.at == at)
+      moved = distance(track[at], to)
+      if track.has(to) and moved <= (if is_fixed { 0.0 } else { F64(tolerance) + float_error }) {
+        next[at] = max(before, moved)
+      }
+    }
+
+    for n, stop in route.stops {
+      if stop.at != i { continue }
+      for at, edit deviation in next {
+        if at != stops[n].at { deviation = F64.infinity() }
+      }
+    }
+
+    least = next
+  }
+
+  least[track.size - 1]
+}
+
+type StopCount = Int where 0 <= it <= 3
+
+test "at every limit, a tolerance keeps the promises and never does harm" (
+  seed: u64,
+  stop_count: StopCount,
+  tolerance: u8,
+) {
+  set_time_limit(120s)
+  var rng = random.new(seed)
+  track = recorded_tour(edit rng, 30, each(1, 8, 200))
+  stops = drawn_stops(edit rng, track, stop_count)
+  var least = Int.max_value()
+  for limit in 0..130 {
+    plain = encode(track, stops, limit) catch :too_long(needed) {
+      expect encode_recorded(track, stops, limit, tolerance) fails :too_long(n) and n == needed
+      continue
+    }
+
+    encoded = encode_recorded(track, stops, limit, tolerance)
+    expect encoded.code.size <= limit
+    expect encoded == plain or (encoded.deviation < plain.deviation and tolerance > 0)
+
+    // More room never gives a worse route.
+    expect encoded.deviation <= least
+    least = encoded.deviation
+
+    route = decode(encoded.code, track.size)
+    expect route.stops.size == stops.size
+    expect least_deviation(route, track, stops, tolerance) <= F64(encoded.deviation) + float_error
+  }
+}
+
+test "an empty track or a misplaced stop is refused, as without a tolerance" {
+  expect encode_recorded([], [], 99, 10) fails :empty_track
+  expect encode_recorded(way_out, [Stop { at: 401, name: "" }], 99, 10) fails :misplaced_stop(0)
 }

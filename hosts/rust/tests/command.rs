@@ -96,7 +96,8 @@ fn a_tolerance_folds_a_recorded_way_back() {
 
 #[test]
 fn without_a_tolerance_the_link_is_what_it_always_was() {
-    let printed = "https://trails.example/t/b3caFqL2FqL1FqL2FqL1FqL2FqL1FqL2FqL1FqL2FqL1FqL2FqL1FqL2\
+    let printed =
+        "https://trails.example/t/b3caFqL2FqL1FqL2FqL1FqL2FqL1FqL2FqL1FqL2FqL1FqL2FqL1FqL2\
         ANhL1FlL0FpLlFpLmFpLlFpLmFpLlFpLmFpLlFpLmFpLlFpLmFpLlANoLmFhLla\nworst deviation: 165\n";
     for args in [&["encode", "145"][..], &["encode", "145", "0"]] {
         assert_eq!(run(args, &out_and_back()).unwrap(), printed);
