@@ -1,7 +1,7 @@
 //! Tries the built library on tracks of a real size and beyond, and on hostile codes.
-use std::time::Instant;
+use std::time::{Duration, Instant};
 use stet_trail::stet::{Error, Limits};
-use stet_trail::{decode, encode, DecodeError, Encoded, Point, Stop};
+use stet_trail::{decode, encode, encode_recorded, DecodeError, Encoded, Point, Stop};
 
 const MILLION: usize = 1_000_000;
 
@@ -46,14 +46,24 @@ fn is_near_leg(p: &Point, a: &Point, b: &Point, reach: usize) -> bool {
     (x - part * leg_x).hypot(y - part * leg_y) <= reach as f64 + 1e-5
 }
 
-/// Encodes a track with a stop partway along it, and checks the spec's promises.
 fn encode_and_check(name: &str, track: &[Point], limit: usize) -> Encoded {
+    let encode = |stops: &[Stop]| encode(track, stops, limit).unwrap();
+    time_and_check(name, track, limit, encode).0
+}
+
+/// Encodes a track with a stop partway along it, and checks the spec's promises.
+fn time_and_check(
+    name: &str,
+    track: &[Point],
+    limit: usize,
+    encode: impl Fn(&[Stop]) -> Encoded,
+) -> (Encoded, Duration) {
     let stops = [Stop {
         at: track.len() / 3,
         name: "lunch".into(),
     }];
     let started = Instant::now();
-    let encoded = encode(track, &stops, limit).unwrap();
+    let encoded = encode(&stops);
     let time = started.elapsed();
     let route = decode(&encoded.code, track.len()).unwrap();
     let (size, points) = (encoded.code.len(), &route.points);
@@ -94,7 +104,7 @@ fn encode_and_check(name: &str, track: &[Point], limit: usize) -> Encoded {
             );
         }
     }
-    encoded
+    (encoded, time)
 }
 
 #[test]
@@ -151,6 +161,55 @@ fn a_million_points_in_awkward_shapes() {
         .map(|i| Point { x: i, y: i % 2 * i })
         .collect();
     encode_and_check("widening zigzag", &zigzag, 2_000);
+}
+
+/// Moves each point by up to 3 in each coordinate, so that no pass repeats another.
+fn recorded(track: &[Point]) -> Vec<Point> {
+    let mut random = Random(3);
+    let mut error = || random.below(7) as i64 - 3;
+    let record = |point: &Point| Point {
+        x: point.x + error(),
+        y: point.y + error(),
+    };
+    track.iter().map(record).collect()
+}
+
+/// Laps of an oval of about 400, with a little over 130 points in each.
+fn running_track(size: usize) -> Vec<Point> {
+    let point = |i| Point {
+        x: (80.0 * (i as f64 / 21.0).cos()) as i64,
+        y: (40.0 * (i as f64 / 21.0).sin()) as i64,
+    };
+    (0..size).map(point).collect()
+}
+
+/// Records a track, and returns its deviation at 2,000 characters without and with a tolerance.
+fn record_and_check(name: &str, planned: &[Point], time_allowed: Duration) -> (usize, usize) {
+    let track = recorded(planned);
+    let encode_it = |stops: &[Stop]| encode_recorded(&track, stops, 2_000, 15).unwrap();
+    let (encoded, time) = time_and_check(name, &track, 2_000, encode_it);
+    assert!(time < time_allowed, "{name} took {time:.1?}");
+    let without = encode_and_check(name, &track, 2_000).deviation;
+    (without, encoded.deviation)
+}
+
+#[test]
+fn a_recorded_day_hike_takes_under_a_quarter_of_a_second() {
+    for track in [there_and_back(&wander(2_500)), running_track(5_000)] {
+        let (without, with) = record_and_check("recorded", &track, Duration::from_millis(250));
+        assert!(with <= without);
+    }
+}
+
+#[test]
+fn a_million_recorded_points_fold_in_under_15_seconds() {
+    let time_allowed = Duration::from_secs(15);
+    let track = there_and_back(&wander(MILLION / 2));
+    let (without, with) = record_and_check("recorded both ways", &track, time_allowed);
+    assert!(3 * with < 2 * without);
+
+    let (without, with) = record_and_check("recorded laps", &running_track(MILLION), time_allowed);
+    assert!(with <= 15 && without > 15);
 }
 
 #[test]
