@@ -3,13 +3,16 @@
 import ./src/codec
 import ./src/errors { DecodeError, EncodeError }
 import ./src/geometry {
-  Fraction, deviation, deviation_from, is_least_reach, is_near, is_near_spot, legs_are_near,
+  Fraction, deviation, covers, deviation_from, ends_are_near, is_least_cover, least_reach_covers,
+  is_least_reach, is_near, is_near_spot, legs_are_near,
 }
 import ./src/ranking { Ranking, most_places, rank, rank_passes }
 import ./src/route {
   Point, Route, Stop, are_in_order, are_rising, is_first_misplaced, misplaced_stop, stops_size,
 }
-import ./src/thinning { has_required, is_thinned, keeps_required, kept_indexes, route_through }
+import ./src/thinning {
+  has_required, is_thinned, keeps_required, kept_indexes, route_through, stands_for,
+}
 
 pub data Encoded {
   // ASCII letters and digits, and no more of them than the limit.
@@ -48,7 +51,8 @@ export fn encode(track: [Point], stops: [Stop], limit: Size) -> Encoded fails En
   claim if succeeds {
     every max_points: Size {
       if max_points >= track.size {
-        decode(result.code, max_points) == decode(result.code, track.size)
+        decode(result.code, max_points) succeeds
+          and decode(result.code, max_points) == decode(result.code, track.size)
       }
     }
   }
@@ -65,6 +69,10 @@ export fn encode(track: [Point], stops: [Stop], limit: Size) -> Encoded fails En
   claim if succeeds {
     whole = Route { points: track, stops }
     if codec.write(whole).size <= limit { decode(result.code, track.size) == whole }
+  }
+
+  claim if succeeds and codec.write(Route { points: track, stops }).size <= limit {
+    result.deviation == 0
   }
 
   // **A code that was cut anywhere is refused.**
@@ -96,6 +104,7 @@ export fn encode(track: [Point], stops: [Stop], limit: Size) -> Encoded fails En
   kept = most_that_fit(track, stops, required, limit)
   encoded = Encoded { code: code_through(track, stops, kept), deviation: deviation(track, kept) }
   proof route_is_near(track, kept, encoded.deviation)
+  proof whole_track_has_no_deviation(track, kept, encoded.deviation)
 
   // These are the indexes that the claim on the route's points says exist.
   prove is_thinned(decode(encoded.code, track.size), track, stops, kept)
@@ -107,7 +116,81 @@ export fn encode(track: [Point], stops: [Stop], limit: Size) -> Encoded fails En
 // the passes fold. Unless that makes the deviation smaller, the answer is `encode`'s.
 export fn encode_recorded(track: [Point], stops: [Stop], limit: Size, tolerance: Size) -> Encoded
     fails EncodeError {
+  // **Every call returns or is refused.**
+  claim never panics
+  claim terminates
+
+  // **A tolerance never brings a refusal or a larger deviation, and changes nothing else.**
+  claim if encode(track, stops, limit) returns plain {
+    succeeds and (result == plain or (tolerance > 0 and result.deviation < plain.deviation))
+  } else {
+    encode(track, stops, limit) fails refusal and fails same and same == refusal
+  }
+
+  // **It fits a link.**
+  claim if succeeds { result.code.size <= limit }
+  claim if succeeds {
+    every byte in result.code.bytes { byte.is_letter() or byte.is_digit() }
+  }
+
+  // **The start, the finish and the stops aren't moved, and no point is farther off than
+  // reported.**
+  claim if succeeds {
+    every max_points: Size {
+      if max_points >= track.size {
+        route = decode(result.code, max_points)
+        has_required(route, track, stops)
+          and every point in track { is_near_route(point, route.points, result.deviation) }
+      }
+    }
+  }
+
+  // **A larger `max_points` gives the same route,** so the next two claims hold for those too.
+  claim if succeeds {
+    every max_points: Size {
+      if max_points >= track.size {
+        decode(result.code, max_points) == decode(result.code, track.size)
+      }
+    }
+  }
+
+  // **No point is moved farther than the tolerance, and the deviation is the least that covers each
+  // point that was moved or dropped.**
+  claim if succeeds {
+    route = decode(result.code, track.size)
+    any kept: List<Size> {
+      stands_for(route, track, stops, kept, tolerance)
+        and is_least_cover(result.deviation, route.points, track, kept)
+    }
+  }
+
+  // **A track that fits is kept whole, with no stand-ins, unless it's refused.**
+  claim if succeeds {
+    whole = Route { points: track, stops }
+    if codec.write(whole).size <= limit { decode(result.code, track.size) == whole }
+  }
+
+  // **A code that was cut anywhere is refused.**
+  claim if succeeds {
+    every cut: Str, max_points: Size {
+      if cut.size < result.code.size and result.code.starts_with(cut) {
+        decode(cut, max_points) fails :cut_short
+      }
+    }
+  }
+
   plain = encode(track, stops, limit)
+  prove every kept: List<Size> {
+    thinned = decode(plain.code, track.size)
+    if is_thinned(thinned, track, stops, kept) and is_least_reach(track, kept, plain.deviation) {
+      stands_for(thinned, track, stops, kept, tolerance)
+        and is_least_cover(plain.deviation, thinned.points, track, kept)
+    }
+  } by {
+    least_reach_covers(track, kept, plain.deviation)
+  }
+
+  prove if codec.write(Route { points: track, stops }).size <= limit { plain.deviation == 0 }
   if tolerance == 0 or plain.deviation == 0 { return plain }
 
   (ranking, moved) = rank_passes(track, stops, limit, tolerance)
@@ -115,6 +198,16 @@ export fn encode_recorded(track: [Point], stops: [Stop], limit: Size, tolerance:
   merged = Encoded {
     code: code_through(moved, stops, kept),
     deviation: deviation_from(kept.map(at => moved[at]), track, kept),
+  }
+
+  // These are the route and the indexes that the claims speak of.
+  spec route = route_through(moved, stops, kept)
+  proof covered_route_is_near(route.points, track, kept, merged.deviation)
+  prove has_required(route, track, stops) and stands_for(route, track, stops, kept, tolerance)
+  prove every max_points: Size {
+    if max_points >= track.size {
+      decode(merged.code, max_points) succeeds and decode(merged.code, max_points) == route
+    }
   }
 
   if merged.deviation < plain.deviation { merged } else { plain }
@@ -140,6 +233,7 @@ fn most_that_fit(track: [Point], stops: [Stop], required: [Size], limit: Size) -
   claim keeps_required(track, stops, result) and code_through(track, stops, result).size <= limit
   claim if codec.write(Route { points: track, stops }).size <= limit {
     route_through(track, stops, result) == Route { points: track, stops }
+      and every i, at in result { at == i }
   }
 
   all: List<Size> = List.filled_by(track.size, at => at)
@@ -216,5 +310,33 @@ proof fn route_is_near(track: [Point], kept: [Size], reach: Size) {
 
     // The leg that ends at the next kept point is the one that replaced this point.
     prove is_near(point, route[max(leg - 1, 0)], route[leg], reach)
+  }
+}
+
+proof fn covered_route_is_near(route: [Point], track: [Point], kept: [Size], reach: Size) {
+  require keeps_required(track, [], kept),
+    route.size == kept.size,
+    covers(reach, route, track, kept)
+  claim every point in track { is_near_route(point, route, reach) }
+  claim kept.size <= track.size
+
+  prove every at, point in track { is_near_route(point, route, reach) } by {
+    leg = kept.find_where(index => index >= at) else 0
+    ends_are_near(route[max(leg - 1, 0)], route[leg], point, reach)
+    prove is_near(point, route[max(leg - 1, 0)], route[leg], reach)
+  }
+}
+
+proof fn whole_track_has_no_deviation(track: [Point], kept: [Size], reach: Size) {
+  require are_rising(kept, track.size), is_least_reach(track, kept, reach)
+  claim if (every i, at in kept { at == i }) { reach == 0 }
+
+  if reach > 0 {
+    prove every a: Point, b: Point {
+      is_near(a, a, b, reach - 1) and is_near(b, a, b, reach - 1)
+    } by {
+      ends_are_near(a, b, a, reach - 1)
+      ends_are_near(a, b, b, reach - 1)
+    }
   }
 }

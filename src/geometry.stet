@@ -41,6 +41,29 @@ pub spec fn is_least_reach(track: [Point], kept: [Size], reach: Int) -> Bool {
   legs_are_near(track, kept, reach) and (reach == 0 or not legs_are_near(track, kept, reach - 1))
 }
 
+// Whether two points are within `reach` of each other.
+pub spec fn are_near(a: Point, b: Point, reach: Int) -> Bool {
+  reach >= 0 and (a.x - b.x) * (a.x - b.x) + (a.y - b.y) * (a.y - b.y) <= reach * reach
+}
+
+// Whether `reach` covers a route whose `points` stand for the track's at the indexes `kept`. Each
+// of those is within it of its stand-in, and each of the others is within it of its leg.
+pub spec fn covers(reach: Int, points: [Point], track: [Point], kept: [Size]) -> Bool {
+  require are_rising(kept, track.size), points.size == kept.size
+
+  (every i, at in kept { are_near(track[at], points[i], reach) }) and every leg in 1..kept.size {
+    every i in kept[leg - 1] + 1..kept[leg] {
+      is_near(track[i], points[leg - 1], points[leg], reach)
+    }
+  }
+}
+
+pub spec fn is_least_cover(reach: Int, points: [Point], track: [Point], kept: [Size]) -> Bool {
+  require are_rising(kept, track.size), points.size == kept.size
+
+  covers(reach, points, track, kept) and (reach == 0 or not covers(reach - 1, points, track, kept))
+}
+
 pub type Square = Int where it >= 0
 
 pub data Farthest {
@@ -99,6 +122,8 @@ pub fn square_between(a: Point, b: Point) -> Square {
 
 // Whether two points are no more than `reach` apart.
 pub fn is_within(a: Point, b: Point, reach: Int) -> Bool {
+  claim if reach >= 0 { result == are_near(a, b, reach) }
+
   square_between(a, b) <= i128(reach) * reach
 }
 
@@ -123,14 +148,24 @@ pub fn deviation(track: [Point], kept: [Size]) -> Size {
 // covers both how far those were moved, and how far the others are from the legs that replace them.
 pub fn deviation_from(points: [Point], track: [Point], kept: [Size]) -> Size {
   proved require are_rising(kept, track.size), points.size == kept.size
+  claim never panics
+  claim terminates
+  claim is_least_cover(result, points, track, kept)
 
   var moved = copy track, worst_move: Square = 0
   for i, at in kept {
+    invariant is_patched(moved, track, kept[..i], points[..i])
+    invariant every j in 0..i { square_between(track[kept[j]], points[j]) <= worst_move }
+    invariant worst_move == 0
+      or any j in 0..i { square_between(track[kept[j]], points[j]) == worst_move }
+
     moved[at] = points[i]
     worst_move = max(worst_move, square_between(track[at], points[i]))
   }
 
-  max(root_rounded_up(worst_move), deviation(moved, kept))
+  (by_moves, by_legs) = (root_rounded_up(worst_move), deviation(moved, kept))
+  proof least_cover_is_the_larger(points, track, kept, moved, by_moves, by_legs)
+  max(by_moves, by_legs)
 }
 
 fn root_rounded_up(square: Square) -> Size {

@@ -44,6 +44,8 @@ fn Bounds.nearest_to(self, place: Point) -> Point {
 // Returns the stretches of a track that stay within twice `reach` of a place. The margin keeps a
 // signal that wavers in and out of reach from counting as several passes.
 pub fn passes_by(track: [Point], blocks: [Bounds], place: Point, reach: Size) -> List<Pass> {
+  claim every pass in result { pass.from <= pass.nearest < pass.to <= track.size }
+
   var passes = List<Pass>()
   for block, bounds in blocks {
     if not is_within(bounds.nearest_to(place), place, 2 * reach) { continue }
@@ -68,6 +70,7 @@ pub fn passes_by(track: [Point], blocks: [Bounds], place: Point, reach: Size) ->
 // stand-in for the innermost.
 pub fn middle_pass(track: [Point], blocks: [Bounds], at: Size, reach: Size) -> Size {
   proved require at < track.size
+  claim result < track.size
 
   nearest = [at] + passes_by(track, blocks, track[at], reach).map(pass => pass.nearest)
   Bounds { low, high } = bounds_of(nearest.map(i => track[i]))

@@ -4,7 +4,7 @@
 // is the one that's farthest from its leg.
 
 import ./codec
-import ./geometry { Farthest, Square, farthest, is_within, square_between, worst_square }
+import ./geometry { Farthest, Square, are_near, farthest, is_within, square_between, worst_square }
 import ./passes { Pass, block_bounds, middle_pass, passes_by }
 import ./route { Point, Stop, are_in_order }
 import ./thinning { kept_indexes, route_through }
@@ -85,6 +85,10 @@ pub fn rank_passes(
   tolerance: Size,
 ) -> (Ranking, List<Point>) {
   proved require track.size > 0, are_in_order(stops, track.size)
+  claim never panics
+  claim terminates
+  claim result.0.is_of(track.size) and has_stand_ins(result.1, track, tolerance)
+  claim every at in kept_indexes(track, stops, []) { result.1[at] == track[at] }
 
   required = kept_indexes(track, stops, [])
   var sketch = Sketch { is_kept: List.filled(track.size, false) }
@@ -98,6 +102,8 @@ pub fn rank_passes(
   // moving just the rest would make the laps differ, which costs more than one break at the stop.
   stop_reach = reach_for(tolerance, least_square)
   for at in required {
+    invariant merger.is_sound(track, tolerance) and merger.pins(track, required)
+
     if at == 0 or at == track.size - 1 { continue }
     passes = passes_by(track, blocks, track[at], stop_reach)
     if passes.all(pass => is_within(track[pass.nearest], track[at], stop_reach)) {
@@ -106,6 +112,9 @@ pub fn rank_passes(
   }
 
   for groups in 0..=most_places(limit) {
+    invariant merger.is_sound(track, tolerance) and merger.pins(track, required)
+    invariant every cut in cuts { cut <= merger.order.size }
+
     // A move is never undone, so once no leg is worse than one, more points can't help.
     leg = merger.sketch.worst()
     if leg is not some(worst) or worst.farthest.square <= merger.worst_move {
@@ -135,6 +144,12 @@ pub fn rank_passes(
   (Ranking { order: merger.order, cuts }, merger.moved)
 }
 
+// Whether each point of `moved` is one of the track's, within `tolerance` of the one at its index.
+pub spec fn has_stand_ins(moved: [Point], track: [Point], tolerance: Int) -> Bool {
+  moved.size == track.size
+    and every at, point in moved { track.has(point) and are_near(track[at], point, tolerance) }
+}
+
 // The first step to a place takes at least two characters.
 pub fn most_places(limit: Size) -> Size { limit / 2 }
 
@@ -150,12 +165,44 @@ type Merger {
   worst_move: Square = 0,
 }
 
+spec fn Merger.is_sound(self, track: [Point], tolerance: Int) -> Bool {
+  @sketch.is_kept.size == track.size
+    and has_stand_ins(@moved, track, tolerance)
+    and every at in @order { at < track.size }
+}
+
+// Whether these points are kept where they were, so that no merge can move them.
+spec fn Merger.pins(self, track: [Point], indexes: [Size]) -> Bool {
+  every at in indexes {
+    @sketch.is_kept.get(at) == true and @moved.get(at) == track.get(at)
+  }
+}
+
 // Keeps the nearest point of each pass, moved to the track's point at `stand_in`. It leaves out a
 // pass that doesn't come within reach, or that already has a point there.
 fn Merger.merge(edit self, track: [Point], passes: [Pass], stand_in: Size, reach: Size) {
+  proved require stand_in < track.size, track.size == @moved.size == @sketch.is_kept.size
+  proved require every pass in passes { pass.from <= pass.nearest < pass.to <= track.size }
+  claim @moved.size == track.size == @sketch.is_kept.size and @order.size >= (old @order).size
+  claim every at in @order { (old @order).has(at) or at < track.size }
+  claim every at in 0..track.size {
+    @moved[at] == (old @moved)[at]
+      or (@moved[at] == track[stand_in] and are_near(track[at], @moved[at], reach))
+  }
+
+  claim every at in 0..track.size {
+    if (old @sketch).is_kept[at] { @sketch.is_kept[at] and @moved[at] == (old @moved)[at] }
+  }
+
   place = track[stand_in]
   var visits = List<Size>()
   for pass in passes {
+    invariant @moved.size == track.size and every at in visits { at < track.size }
+    invariant every at in 0..track.size {
+      @moved[at] == (old @moved)[at]
+        or (@moved[at] == place and are_near(track[at], place, reach) and not @sketch.is_kept[at])
+    }
+
     at = pass.nearest
     if @sketch.is_kept[at] or not is_within(track[at], place, reach) { continue }
     if @has_point_near(pass, place, reach) { continue }
@@ -168,6 +215,8 @@ fn Merger.merge(edit self, track: [Point], passes: [Pass], stand_in: Size, reach
 }
 
 fn Merger.has_point_near(self, pass: Pass, place: Point, reach: Size) -> Bool {
+  proved require pass.to <= @moved.size == @sketch.is_kept.size
+
   for at in pass.from..pass.to {
     if @sketch.is_kept[at] and is_within(@moved[at], place, reach) { return true }
   }
@@ -176,11 +225,16 @@ fn Merger.has_point_near(self, pass: Pass, place: Point, reach: Size) -> Bool {
 }
 
 fn Merger.keep(edit self, indexes: [Size]) {
+  proved require @sketch.is_kept.size == @moved.size, every at in indexes { at < @moved.size }
+
   @sketch.keep(@moved, indexes)
   @order.extend(indexes)
 }
 
 fn Merger.code_size(self, stops: [Stop]) -> Size {
+  proved require @moved.size > 0, are_in_order(stops, @moved.size)
+  proved require every at in @order { at < @moved.size }
+
   codec.write(route_through(@moved, stops, kept_indexes(@moved, stops, @order))).size
 }
 
@@ -231,6 +285,7 @@ fn Sketch.other_visits(self, previous: [Size], at: Size) -> List<Size> {
 fn Sketch.keep(edit self, track: [Point], indexes: [Size]) {
   proved require @is_kept.size == track.size, every at in indexes { at < track.size }
   claim @is_kept.size == track.size
+  claim every at in 0..track.size { @is_kept[at] == ((old @is_kept)[at] or indexes.has(at)) }
 
   for at in indexes { @is_kept[at] = true }
   for at in indexes {

@@ -1,5 +1,6 @@
 // Makes a route from some of a track's points. The required ones stay, whatever else is chosen.
 
+import ./geometry { are_near }
 import ./route { Point, Route, Stop, are_in_order, are_rising }
 
 // Whether these indexes rise from the start to the finish, and include every stop's.
@@ -26,6 +27,26 @@ pub spec fn has_required(route: Route, track: [Point], stops: [Stop]) -> Bool {
 pub spec fn is_thinned(route: Route, track: [Point], stops: [Stop], kept: [Size]) -> Bool {
   keeps_required(track, stops, kept)
     and route.points == kept.map(at => track[at])
+    and route.stops.size == stops.size
+    and every i, stop in stops {
+      route.stops[i].name == stop.name and kept.get(route.stops[i].at) == stop.at
+    }
+}
+
+// Like `is_thinned`, but a point of the route may be any of the track's that's within `tolerance`
+// of the one that it stands for.
+pub spec fn stands_for(
+  route: Route,
+  track: [Point],
+  stops: [Stop],
+  kept: [Size],
+  tolerance: Int,
+) -> Bool {
+  keeps_required(track, stops, kept)
+    and route.points.size == kept.size
+    and (every i, point in route.points {
+      track.has(point) and are_near(track[kept[i]], point, tolerance)
+    })
     and route.stops.size == stops.size
     and every i, stop in stops {
       route.stops[i].name == stop.name and kept.get(route.stops[i].at) == stop.at

@@ -135,3 +135,83 @@ proof fn factor_cancels(a: Int, b: Int, factor: Int) {
   require factor > 0
   claim (a * factor <= b * factor) == (a <= b)
 }
+
+// Whether `moved` is the track with `points` at the indexes `kept`, and nothing else changed.
+spec fn is_patched(moved: [Point], track: [Point], kept: [Size], points: [Point]) -> Bool {
+  moved.size == track.size
+    and points.size == kept.size
+    and (every i, at in kept { at < moved.size and moved[at] == points[i] })
+    and every at in 0..track.size { kept.has(at) or moved[at] == track[at] }
+}
+
+spec fn moves_are_near(points: [Point], track: [Point], kept: [Size], reach: Int) -> Bool {
+  require are_rising(kept, track.size), points.size == kept.size
+
+  every i, at in kept { are_near(track[at], points[i], reach) }
+}
+
+// The least cover is the larger of the least that covers the moves and the least that covers the
+// moved track's legs.
+proof fn least_cover_is_the_larger(
+  points: [Point],
+  track: [Point],
+  kept: [Size],
+  moved: [Point],
+  by_moves: Size,
+  by_legs: Size,
+) {
+  require are_rising(kept, track.size), is_patched(moved, track, kept, points)
+  require moves_are_near(points, track, kept, by_moves)
+  require by_moves == 0 or not moves_are_near(points, track, kept, by_moves - 1)
+  require is_least_reach(moved, kept, by_legs)
+  claim is_least_cover(max(by_moves, by_legs), points, track, kept)
+
+  reach = max(by_moves, by_legs)
+  prove by_legs * by_legs <= reach * reach and by_moves * by_moves <= reach * reach
+  legs_stay_near(moved, kept, by_legs, reach)
+  covers_by_legs(points, track, kept, moved, reach)
+  if reach > 0 { covers_by_legs(points, track, kept, moved, reach - 1) }
+}
+
+proof fn covers_by_legs(points: [Point], track: [Point], kept: [Size], moved: [Point], reach: Int) {
+  require are_rising(kept, track.size), is_patched(moved, track, kept, points), reach >= 0
+  claim covers(reach, points, track, kept)
+    == (moves_are_near(points, track, kept, reach) and legs_are_near(moved, kept, reach))
+
+  prove every a: Point, b: Point { is_near(a, a, b, reach) and is_near(b, a, b, reach) } by {
+    ends_are_near(a, b, a, reach)
+    ends_are_near(a, b, b, reach)
+  }
+
+  prove every leg in 1..kept.size {
+    every i in kept[leg - 1] + 1..kept[leg] { moved[i] == track[i] }
+  }
+}
+
+proof fn legs_stay_near(track: [Point], kept: [Size], reach: Int, more: Int) {
+  require are_rising(kept, track.size), 0 <= reach <= more, legs_are_near(track, kept, reach)
+  claim legs_are_near(track, kept, more)
+
+  legs_near_by_squares(track, kept, reach)
+  legs_near_by_squares(track, kept, more)
+  prove reach * reach <= more * more
+  prove every a: Point, b: Point { reach * reach * scale(a, b) <= more * more * scale(a, b) } by {
+    factor_cancels(reach * reach, more * more, scale(a, b))
+  }
+}
+
+// A point that's near an end of a leg is near the leg.
+pub proof fn ends_are_near(a: Point, b: Point, p: Point, reach: Int) {
+  claim if are_near(p, a, reach) or are_near(p, b, reach) { is_near(p, a, b, reach) }
+
+  prove is_near_spot(p, a, b, Fraction { part: 0, whole: 1 }, reach) == are_near(p, a, reach)
+  prove is_near_spot(p, a, b, Fraction { part: 1, whole: 1 }, reach) == are_near(p, b, reach)
+}
+
+// Where nothing has moved, the two meanings of a deviation agree.
+pub proof fn least_reach_covers(track: [Point], kept: [Size], reach: Size) {
+  require are_rising(kept, track.size), is_least_reach(track, kept, reach)
+  claim is_least_cover(reach, kept.map(at => track[at]), track, kept)
+
+  least_cover_is_the_larger(kept.map(at => track[at]), track, kept, track, 0, reach)
+}
