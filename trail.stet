@@ -180,6 +180,8 @@ export fn encode_recorded(track: [Point], stops: [Stop], limit: Size, tolerance:
   }
 
   plain = encode(track, stops, limit)
+
+  // A route with no stand-ins keeps the promises about them too.
   prove every kept: List<Size> {
     thinned = decode(plain.code, track.size)
     if is_thinned(thinned, track, stops, kept) and is_least_reach(track, kept, plain.deviation) {
@@ -190,7 +192,6 @@ export fn encode_recorded(track: [Point], stops: [Stop], limit: Size, tolerance:
     least_reach_covers(track, kept, plain.deviation)
   }
 
-  prove if codec.write(Route { points: track, stops }).size <= limit { plain.deviation == 0 }
   if tolerance == 0 or plain.deviation == 0 { return plain }
 
   (ranking, moved) = rank_passes(track, stops, limit, tolerance)
@@ -323,7 +324,6 @@ proof fn covered_route_is_near(route: [Point], track: [Point], kept: [Size], rea
   prove every at, point in track { is_near_route(point, route, reach) } by {
     leg = kept.find_where(index => index >= at) else 0
     ends_are_near(route[max(leg - 1, 0)], route[leg], point, reach)
-    prove is_near(point, route[max(leg - 1, 0)], route[leg], reach)
   }
 }
 
@@ -336,7 +336,6 @@ proof fn whole_track_has_no_deviation(track: [Point], kept: [Size], reach: Size)
       is_near(a, a, b, reach - 1) and is_near(b, a, b, reach - 1)
     } by {
       ends_are_near(a, b, a, reach - 1)
-      ends_are_near(a, b, b, reach - 1)
     }
   }
 }

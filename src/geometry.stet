@@ -156,8 +156,6 @@ pub fn deviation_from(points: [Point], track: [Point], kept: [Size]) -> Size {
   for i, at in kept {
     invariant is_patched(moved, track, kept[..i], points[..i])
     invariant every j in 0..i { square_between(track[kept[j]], points[j]) <= worst_move }
-    invariant worst_move == 0
-      or any j in 0..i { square_between(track[kept[j]], points[j]) == worst_move }
 
     moved[at] = points[i]
     worst_move = max(worst_move, square_between(track[at], points[i]))

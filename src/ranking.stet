@@ -197,12 +197,6 @@ fn Merger.merge(edit self, track: [Point], passes: [Pass], stand_in: Size, reach
   place = track[stand_in]
   var visits = List<Size>()
   for pass in passes {
-    invariant @moved.size == track.size and every at in visits { at < track.size }
-    invariant every at in 0..track.size {
-      @moved[at] == (old @moved)[at]
-        or (@moved[at] == place and are_near(track[at], place, reach) and not @sketch.is_kept[at])
-    }
-
     at = pass.nearest
     if @sketch.is_kept[at] or not is_within(track[at], place, reach) { continue }
     if @has_point_near(pass, place, reach) { continue }

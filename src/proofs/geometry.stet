@@ -167,7 +167,6 @@ proof fn least_cover_is_the_larger(
   claim is_least_cover(max(by_moves, by_legs), points, track, kept)
 
   reach = max(by_moves, by_legs)
-  prove by_legs * by_legs <= reach * reach and by_moves * by_moves <= reach * reach
   legs_stay_near(moved, kept, by_legs, reach)
   covers_by_legs(points, track, kept, moved, reach)
   if reach > 0 { covers_by_legs(points, track, kept, moved, reach - 1) }
@@ -180,7 +179,6 @@ proof fn covers_by_legs(points: [Point], track: [Point], kept: [Size], moved: [P
 
   prove every a: Point, b: Point { is_near(a, a, b, reach) and is_near(b, a, b, reach) } by {
     ends_are_near(a, b, a, reach)
-    ends_are_near(a, b, b, reach)
   }
 
   prove every leg in 1..kept.size {
@@ -192,12 +190,9 @@ proof fn legs_stay_near(track: [Point], kept: [Size], reach: Int, more: Int) {
   require are_rising(kept, track.size), 0 <= reach <= more, legs_are_near(track, kept, reach)
   claim legs_are_near(track, kept, more)
 
+  // Both reaches come down to comparing squares.
   legs_near_by_squares(track, kept, reach)
   legs_near_by_squares(track, kept, more)
-  prove reach * reach <= more * more
-  prove every a: Point, b: Point { reach * reach * scale(a, b) <= more * more * scale(a, b) } by {
-    factor_cancels(reach * reach, more * more, scale(a, b))
-  }
 }
 
 // A point that's near an end of a leg is near the leg.
