@@ -1,5 +1,5 @@
 # A Trail in a Link
-A library for a Rust server that packs a suggested hike into a short code of letters and digits, and unpacks codes from strangers. It stores the differences between points, refers back to stretches that are exactly retraced, and drops the points that matter least until the code fits your limit.
+A library for a Rust server that packs a suggested hike into a short code of letters and digits, and unpacks codes from strangers. It stores the differences between points, refers back to stretches that are exactly retraced, and drops the points that matter least until the code fits your limit. Given a tolerance, it also folds the way back and the laps of a recorded hike.
 
 ## Use it
 Build the crate, and add `stet_trail = { path = "dist/rust" }` to your dependencies.
@@ -30,9 +30,18 @@ hosts/rust is a small caller. Once the crate is built:
 
     cd hosts/rust
     cargo run -q -- encode 90 < summit.txt
+    cargo run -q -- encode 90 15 < summit.txt   # with a tolerance of 15
     cargo run -q -- decode https://trails.example/t/becaL4YzFqGcFqRvbbgsummit
 
 Its tests run with `cargo test --release`. The format is described at the top of src/layout.stet and src/digits.stet.
+
+## Recorded hikes
+A recording never repeats itself exactly, so `encode` can't fold it. `encode_recorded(&track, &stops, limit, tolerance)` can. The tolerance is how far apart two passes may be and still count as one path, in units of the grid. A point may then be replaced by a **stand-in**, which is another of the track's points, no farther from it than the tolerance. The start, the finish and the stops never are. The deviation covers those moves too, and `decode` opens the code like any other.
+
+**To choose a tolerance,** take the widest gap that you expect between two recordings of one path, and add half the distance between a recording's points. For example, 15 suits a grid of metres, a signal that's good to 5, and a point every 10.
+- Passes are matched point to point, so those recorded more sparsely than the tolerance needn't fold.
+- Keep it well under the width of a lap, and under the gap between paths that really differ, such as switchbacks or a river's two banks. Those may be merged, and with many laps they may spoil the fold.
+- A larger tolerance needn't give a smaller deviation. But none gives a larger one than `encode` does, and with room to spare you'll often get `encode`'s answer.
 
 ## What's proved
 Of `encode`, for every track, list of stops and limit:
@@ -44,21 +53,29 @@ Of `encode`, for every track, list of stops and limit:
 - A track that isn't refused comes back whole if its whole code is no longer than the limit.
 - A code that has lost any number of characters from its end is refused as `CutShort`.
 
+Of `encode_recorded`, for every tolerance too:
+- It never panics or loops forever, and is refused exactly when `encode` is, with the same error.
+- Its answer is `encode`'s, unless the tolerance is over 0 and the deviation is smaller. A track whose whole code fits, and that isn't refused, comes back whole with no stand-ins.
+- A code is never longer than the limit, has only ASCII letters and digits, and is refused as `CutShort` if it has lost its end.
+- It decodes, if `max_points` is at least the track's size, to points that each stand for one of the track's, in the track's order. Each is a point of the track, and within the tolerance of the one that it stands for. The start, the finish and the stops aren't moved, and the stops keep their order, their names and their own visits.
+- No point of the track is farther from that route than the reported deviation, which is the least whole number that covers each point's distance to its stand-in, or to the leg that replaced it.
+
 Of `decode`, whatever the text:
 - It never panics or loops forever. A route that it returns has from 1 to `max_points` points, and its stops are on it and in order.
 - What it builds is bounded, even on the way to a refusal. It never holds more than `max_points` points, one number for each byte of the code, one move and one stop for every two bytes, or names that take more than four times the code's size.
 
 ## Where the proofs stop
-- They suppose that memory doesn't run out, and set no limit on how long a call takes, or on the memory that `encode` takes.
+- They suppose that memory doesn't run out, and set no limit on how long a call takes, or on the memory that encoding takes.
 - The limits on `decode` count the items in its lists, and not their bytes or spare room. They grow with the code, so bound the length of the links that you accept.
 - Where a track comes back to a place, a route may match its visits in more than one way. The deviation is the least for one such match, and another may give a smaller one.
 - The length of a code is whatever this library's writer makes it. Nothing proves that it's short.
 - A code that was changed in any other way than losing its end may decode to another route.
-- They cover coordinates on the grid, and a limit, a `max_points` or a stop's index of up to 2^56. Those are checked on every call from Rust, and anything else, such as a limit of `usize::MAX`, comes back as `Error::Call`.
+- They cover coordinates on the grid, and a limit, a tolerance, a `max_points` or a stop's index of up to 2^56. Those are checked on every call from Rust, and anything else, such as a limit of `usize::MAX`, comes back as `Error::Call`.
 
 ## What's only tested
 - That the points which are dropped are those that matter least. Tracks that never come back to a place are compared with a plain model, and the rest have examples.
-- That a larger limit never gives a larger deviation.
+- That a larger limit never gives a larger deviation, with no tolerance or at any one tolerance.
+- That a tolerance ever helps. Examples and drawn laps show recorded passes folding in either direction, whole or in part, and on both sides of a stop.
 - That retraced stretches make the code shorter, and that the latest 32 visits are searched for them. Folding is compared with a plain model too.
 - The exact characters of the format, so that codes which were already sent keep their meaning.
 - That `decode` takes at most 224 bytes for each byte of the code, plus 64 times `max_points`, plus 25 KB. That's under 7 MB for 2,000 characters and 100,000 points. The route that Rust gets is a copy on top of that.
@@ -66,3 +83,5 @@ Of `decode`, whatever the text:
 
 ## Speed
 With a limit of 2,000 characters, a hike of 5,000 points took 5 ms to encode, and one of a million took half a second. At worst the time grows with the points times the limit: a million points took 4 to 11 s where they jittered in one spot, looped from one place, or made even switchbacks or one long diagonal. So bound the size of the tracks that you accept.
+
+`encode_recorded` calls `encode` first, so it's never faster. With the same limit and a tolerance of 15, a recorded hike of 5,000 points took under 10 ms. One of a million took 0.6 s out and back, and 1 to 5 s in laps, where short laps are the slowest. The slower shapes are those above, and a zigzag that keeps widening: a million points took 8 s in even switchbacks, 13 s in that zigzag or jittering in one spot, and 18 s along one diagonal.

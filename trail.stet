@@ -3,8 +3,8 @@
 import ./src/codec
 import ./src/errors { DecodeError, EncodeError }
 import ./src/geometry {
-  Fraction, deviation, covers, deviation_from, ends_are_near, is_least_cover, least_reach_covers,
-  is_least_reach, is_near, is_near_spot, legs_are_near,
+  Fraction, covers, deviation, deviation_from, ends_are_near, is_least_cover, is_least_reach,
+  is_near, is_near_spot, least_reach_covers, legs_are_near,
 }
 import ./src/ranking { Ranking, most_places, rank, rank_passes }
 import ./src/route {
