@@ -67,7 +67,7 @@ Of `decode`, whatever the text:
 ## Where the proofs stop
 - They suppose that memory doesn't run out, and set no limit on how long a call takes, or on the memory that encoding takes.
 - The limits on `decode` count the items in its lists, and not their bytes or spare room. They grow with the code, so bound the length of the links that you accept.
-- Where a track comes back to a place, a route may match its visits in more than one way. The deviation is the least for one such match, and another may give a smaller one.
+- Where a track comes back to a place, or a stand-in is near several points, a route may match the track in more than one way. The deviation is the least for one such match, and another may give a smaller one.
 - The length of a code is whatever this library's writer makes it. Nothing proves that it's short.
 - A code that was changed in any other way than losing its end may decode to another route.
 - They cover coordinates on the grid, and a limit, a tolerance, a `max_points` or a stop's index of up to 2^56. Those are checked on every call from Rust, and anything else, such as a limit of `usize::MAX`, comes back as `Error::Call`.
