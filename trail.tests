@@ -12,6 +12,24 @@ test "a code, worked by hand" {
   expect decode("bdcawackbbelake", 99) == Route { points: walk, stops: lake }
 }
 
+test "a link that was already sent has no length" {
+  route = decode("becaL4YzFqGcFqRvbbgsummit", 99)
+  expect route.points == path([(0, 0), (200, 400), (300, 290), (400, 0)])
+  expect route.stops == [Stop { at: 1, name: "summit" }]
+  expect route.length is none
+}
+
+test "a code's length is given back as it is, whatever its route measures" {
+  (head, length) = each(("ca", 0), ("cp", 15), ("c999a", 954_273))
+  expect decode("{head}dcawackbbelake", 99) == Route { points: walk, stops: lake, length }
+}
+
+test "a length under 900,000 adds four characters at most" {
+  route = Route { points: walk, stops: lake }
+  (length, added) = each((0, 1), (30, 1), (31, 2), (899_999, 4))
+  expect codec.write(Route { ..route, length }).size == codec.write(route).size + added
+}
+
 test "a track that fits comes back whole" (first: Point, others: List<Point>, name: Text) {
   track = [first] + others
   stops = [Stop { at: 0, name }, Stop { at: 0, name: "湖 🥾" }, Stop { at: others.size, name: "" }]
@@ -159,7 +177,7 @@ fn expect_promises(track: [Point], stop_picks: [u8], limit: Size) {
   expect decode(encoded.code[..limit % encoded.code.size], track.size) fails :cut_short
   expect decode(encoded.code[..encoded.code.size - 1], track.size) fails :cut_short
 
-  Route { points, stops: decoded_stops } = decode(encoded.code, track.size)
+  Route { points, stops: decoded_stops, length: _ } = decode(encoded.code, track.size)
   expect points.first() == track.first() and points.last() == track.last()
   expect decoded_stops.map(stop => (stop.name, points[stop.at]))
     == stops.map(stop => (stop.name, track[stop.at]))

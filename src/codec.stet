@@ -19,7 +19,8 @@ pub fn write(route: Route) -> Text {
 
   claim every byte in result.bytes { byte.is_letter() or byte.is_digit() }
 
-  digits.write(layout.write(Outline { moves: fold(route.points), stops: route.stops }))
+  outline = Outline { moves: fold(route.points), stops: route.stops, length: route.length }
+  digits.write(layout.write(outline))
 }
 
 pub fn read(code: Str, max_points: Size) -> Route {
@@ -29,7 +30,8 @@ pub fn read(code: Str, max_points: Size) -> Route {
   claim if succeeds { stops_size(result.stops) <= 4 * code.size }
 
   outline = layout.read(digits.read(code))
-  route = Route { points: unfold(outline.moves, max_points), stops: outline.stops }
+  points = unfold(outline.moves, max_points)
+  route = Route { points, stops: outline.stops, length: outline.length }
   if not route.is_sound() { fail DecodeError.malformed }
   route
 }

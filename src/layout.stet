@@ -1,6 +1,7 @@
-// Lays out a route's moves and stops as a list of numbers.
+// Lays out a route's length, moves and stops as a list of numbers.
 //
-//     code    = version, count, move…, count, stop…
+//     code    = head, count, move…, count, stop…
+//     head    = version 1, or version 2 and the length
 //     move    = retrace or step
 //     retrace = 0 for forward or 1 for backward, back, count
 //     step    = offset + 2, offset
@@ -15,33 +16,42 @@ import ./route { Stop, stops_size }
 
 part proofs/layout
 
-const version = 1
+const version_without_length = 1
+const version_with_length = 2
 
 // A move's first number is at least this if it's a step. Those below it are a retrace's direction.
 const first_step = 2
 
-pub data Outline { moves: List<Move>, stops: List<Stop> }
+pub data Outline { moves: List<Move>, stops: List<Stop>, length: Size? = none }
 
 pub fn write(outline: Outline) -> List<Size> {
   claim read(result) == outline
   claim every size in 0..result.size { read(result[..size]) fails :cut_short }
 
-  var numbers: List<Size> = [version, outline.moves.size]
+  var numbers = head_numbers(outline.length)
+  numbers.push(outline.moves.size)
+  spec before_moves = numbers
   for i, move in outline.moves {
-    invariant numbers == [version, outline.moves.size] + moves_layout(outline.moves[..i])
+    invariant numbers == before_moves + moves_layout(outline.moves[..i])
 
     numbers.extend(move_numbers(move))
   }
 
   numbers.push(outline.stops.size)
-  spec head = numbers
+  spec before_stops = numbers
   for i, stop in outline.stops {
-    invariant numbers == head + stops_layout(outline.stops[..i])
+    invariant numbers == before_stops + stops_layout(outline.stops[..i])
 
     numbers.extend(stop_numbers(stop))
   }
 
   numbers
+}
+
+fn head_numbers(length: Size?) -> List<Size> {
+  claim result == head_layout(length)
+
+  if length is some(units) { [version_with_length, units] } else { [version_without_length] }
 }
 
 pub fn move_numbers(move: Move) -> List<Size> {
@@ -77,15 +87,22 @@ pub fn read(numbers: [Size]) -> Outline {
     }
   }
 
-  if number_at(numbers, 0) != version { fail DecodeError.unknown_version }
-  (moves, moves_end) = read_moves(numbers, 2, number_at(numbers, 1))
+  (length, head_end) = read_head(numbers)
+  (moves, moves_end) = read_moves(numbers, head_end + 1, number_at(numbers, head_end))
   (stops, end) = read_stops(numbers, moves_end + 1, number_at(numbers, moves_end))
   if end != numbers.size { fail DecodeError.malformed }
-  Outline { moves, stops }
+  Outline { moves, stops, length }
 }
 
-// This and the readers below it also return where the next thing starts. A count may be a lie, so
-// no room is reserved for it.
+// This and the readers below it also return where the next thing starts.
+fn read_head(numbers: [Size]) -> (Size?, Size) {
+  version = number_at(numbers, 0)
+  if version == version_without_length { return (none, 1) }
+  if version != version_with_length { fail DecodeError.unknown_version }
+  (number_at(numbers, 1), 2)
+}
+
+// A count may be a lie, so no room is reserved for it.
 fn read_moves(numbers: [Size], start: Size, count: Size) -> (List<Move>, Size) {
   claim if succeeds {
     start + 2 * result.0.size <= result.1 <= max(start, numbers.size)

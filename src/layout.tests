@@ -6,6 +6,10 @@ test "a layout, worked by hand" {
   expect write(sample) == [1, 2, 8, 7, 2, 2, 1, 1, 3, 0, 26, 66]
 }
 
+test "a length comes after a version of its own" {
+  expect write(Outline { ..sample, length: 904 }) == [2, 904, 2, 8, 7, 2, 2, 1, 1, 3, 0, 26, 66]
+}
+
 test "a retrace's numbers, worked by hand" {
   expect move_numbers(:retrace(Retrace { direction: :forward, back: 5, count: 9 })) == [0, 5, 9]
   expect move_numbers(:retrace(Retrace { direction: :backward, back: 2, count: 3 })) == [1, 2, 3]
@@ -36,7 +40,7 @@ test "a layout without its end is refused" (outline: Outline, cut: Size) {
 
 test "numbers after the end are refused" { expect read(write(sample) + [0]) fails :malformed }
 
-test "another version is refused" { expect read([each(0, 2), 0, 0]) fails :unknown_version }
+test "another version is refused" { expect read([each(0, 3), 0, 0]) fails :unknown_version }
 
 test "a huge count is refused when the numbers run out" {
   huge = 1 << 56

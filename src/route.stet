@@ -22,6 +22,9 @@ pub data Route {
   points: List<Point>,
   // In the order in which they're reached.
   stops: List<Stop>,
+  // How long the whole track was, in units of the grid, or none if the link doesn't say. The
+  // points above may measure much less.
+  length: Size? = none,
 }
 
 // Returns the index of the first stop that's past the last point, or earlier than the stop before

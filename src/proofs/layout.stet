@@ -5,10 +5,15 @@ import unicode
 
 // What `write` returns.
 spec fn layout(outline: Outline) -> [Int] {
-  [version, outline.moves.size]
+  head_layout(outline.length)
+    + [outline.moves.size]
     + moves_layout(outline.moves)
     + [outline.stops.size]
     + stops_layout(outline.stops)
+}
+
+spec fn head_layout(length: Size?) -> [Int] {
+  if length is some(units) { [version_with_length, units] } else { [version_without_length] }
 }
 
 spec fn moves_layout(moves: [Move]) -> [Int] {
