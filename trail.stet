@@ -6,6 +6,7 @@ import ./src/geometry {
   Fraction, covers, deviation, deviation_from, ends_are_near, is_least_cover, is_least_reach,
   is_near, is_near_spot, least_reach_covers, legs_are_near,
 }
+import ./src/length { length_of }
 import ./src/ranking { Ranking, most_places, rank, rank_passes }
 import ./src/route {
   Point, Route, Stop, are_in_order, are_rising, is_first_misplaced, misplaced_stop, stops_size,
@@ -23,8 +24,9 @@ pub data Encoded {
   deviation: Size,
 }
 
-// Encodes a track and its stops in at most `limit` characters. If the whole track won't fit, the
-// points that matter least to its shape are dropped, but never the start, the finish or a stop.
+// Encodes a track, its stops and its length in at most `limit` characters. If the whole track won't
+// fit, the points that matter least to its shape are dropped, but never the start, the finish or a
+// stop. The length is left out only if those leave no room for it.
 export fn encode(track: [Point], stops: [Stop], limit: Size) -> Encoded fails EncodeError {
   // **Every call returns or is refused.**
   claim never panics
@@ -67,12 +69,13 @@ export fn encode(track: [Point], stops: [Stop], limit: Size) -> Encoded fails En
 
   // **A track that fits is kept whole, unless it's refused.**
   claim if succeeds {
-    whole = Route { points: track, stops }
+    whole = Route { points: track, stops, length: length_of(track) }
     if codec.write(whole).size <= limit { decode(result.code, track.size) == whole }
   }
 
-  claim if succeeds and codec.write(Route { points: track, stops }).size <= limit {
-    result.deviation == 0
+  claim if succeeds {
+    whole = Route { points: track, stops, length: length_of(track) }
+    if codec.write(whole).size <= limit { result.deviation == 0 }
   }
 
   // **A code that was cut anywhere is refused.**
@@ -86,7 +89,7 @@ export fn encode(track: [Point], stops: [Stop], limit: Size) -> Encoded fails En
 
   // **A valid hike is refused exactly when its required points won't fit.**
   claim if track.size > 0 and are_in_order(stops, track.size) {
-    needed = code_through(track, stops, kept_indexes(track, stops, [])).size
+    needed = code_through(track, stops, kept_indexes(track, stops, []), none).size
     if needed > limit { fails :too_long(size) and size == needed } else { succeeds }
   } else if track.size == 0 {
     fails :empty_track
@@ -98,11 +101,20 @@ export fn encode(track: [Point], stops: [Stop], limit: Size) -> Encoded fails En
   if misplaced_stop(stops, track.size) is some(index) { fail :misplaced_stop(index) }
 
   required = kept_indexes(track, stops, [])
-  needed = code_through(track, stops, required).size
-  if needed > limit { fail :too_long(needed) }
+  bare = code_through(track, stops, required, none)
+  if bare.size > limit { fail :too_long(bare.size) }
 
-  kept = most_that_fit(track, stops, required, limit)
-  encoded = Encoded { code: code_through(track, stops, kept), deviation: deviation(track, kept) }
+  length = length_of(track)
+  kept = most_that_fit(track, stops, length, required, limit)
+  code = code_through(track, stops, kept, length)
+
+  // If that's too long, only the required points were kept. They fit alone, so the hike can't be
+  // refused, and it's the length that has to go.
+  encoded = Encoded {
+    code: if code.size <= limit { code } else { bare },
+    deviation: deviation(track, kept),
+  }
+
   proof route_is_near(track, kept, encoded.deviation)
   proof whole_track_has_no_deviation(track, kept, encoded.deviation)
 
@@ -166,7 +178,7 @@ export fn encode_recorded(track: [Point], stops: [Stop], limit: Size, tolerance:
 
   // **A track that fits is kept whole, with no stand-ins, unless it's refused.**
   claim if succeeds {
-    whole = Route { points: track, stops }
+    whole = Route { points: track, stops, length: length_of(track) }
     if codec.write(whole).size <= limit { decode(result.code, track.size) == whole }
   }
 
@@ -194,15 +206,16 @@ export fn encode_recorded(track: [Point], stops: [Stop], limit: Size, tolerance:
 
   if tolerance == 0 or plain.deviation == 0 { return plain }
 
+  length = length_of(track)
   (ranking, moved) = rank_passes(track, stops, limit, tolerance)
-  kept = best_cut(moved, stops, kept_indexes(track, stops, []), limit, ranking)
+  kept = best_cut(moved, stops, length, kept_indexes(track, stops, []), limit, ranking)
   merged = Encoded {
-    code: code_through(moved, stops, kept),
+    code: code_through(moved, stops, kept, length),
     deviation: deviation_from(kept.map(at => moved[at]), track, kept),
   }
 
   // These are the route and the indexes that the claims speak of.
-  spec route = route_through(moved, stops, kept)
+  spec route = route_through(moved, stops, kept, length)
   proof covered_route_is_near(route.points, track, kept, merged.deviation)
   prove has_required(route, track, stops) and stands_for(route, track, stops, kept, tolerance)
   prove every max_points: Size {
@@ -211,7 +224,7 @@ export fn encode_recorded(track: [Point], stops: [Stop], limit: Size, tolerance:
     }
   }
 
-  if merged.deviation < plain.deviation { merged } else { plain }
+  if merged.code.size <= limit and merged.deviation < plain.deviation { merged } else { plain }
 }
 
 // Decodes a code from anyone. A short code can hold any number of laps, so `max_points` bounds the
@@ -227,40 +240,50 @@ export fn decode(code: Str, max_points: Size) -> Route fails DecodeError {
   codec.read(code, max_points)
 }
 
-// Returns the indexes of the points to keep, given that the required ones fit.
-fn most_that_fit(track: [Point], stops: [Stop], required: [Size], limit: Size) -> List<Size> {
+// Returns the indexes of the points to keep. They fit beside the length, or else they're just the
+// required ones.
+fn most_that_fit(
+  track: [Point],
+  stops: [Stop],
+  length: Size?,
+  required: [Size],
+  limit: Size,
+) -> List<Size> {
   proved require are_in_order(stops, track.size), keeps_required(track, stops, required)
-  proved require code_through(track, stops, required).size <= limit
-  claim keeps_required(track, stops, result) and code_through(track, stops, result).size <= limit
-  claim if codec.write(Route { points: track, stops }).size <= limit {
-    route_through(track, stops, result) == Route { points: track, stops }
+  claim keeps_required(track, stops, result)
+  claim result == required or code_through(track, stops, result, length).size <= limit
+  claim if codec.write(Route { points: track, stops, length }).size <= limit {
+    route_through(track, stops, result, length) == Route { points: track, stops, length }
       and every i, at in result { at == i }
   }
 
   all: List<Size> = List.filled_by(track.size, at => at)
   prove every stop in stops { all[stop.at] == stop.at }
-  if code_through(track, stops, all).size <= limit { return all }
+  if code_through(track, stops, all, length).size <= limit { return all }
 
   // Keeping every visit to a place lets retraced stretches fold. But where a hiker has milled
   // about, those visits can crowd out the rest of the hike, so the other way is tried too.
   max_groups = most_places(limit)
-  by_place = best_cut(track, stops, required, limit, rank(track, stops, :by_place, max_groups))
-  by_visit = best_cut(track, stops, required, limit, rank(track, stops, :by_visit, max_groups))
+  by_place =
+    best_cut(track, stops, length, required, limit, rank(track, stops, :by_place, max_groups))
+  by_visit =
+    best_cut(track, stops, length, required, limit, rank(track, stops, :by_visit, max_groups))
   if deviation(track, by_visit) < deviation(track, by_place) { by_visit } else { by_place }
 }
 
-// Returns the required points, and as many of the highest ranked as fit.
+// Returns the required points, and as many of the highest ranked as fit beside the length.
 fn best_cut(
   track: [Point],
   stops: [Stop],
+  length: Size?,
   required: [Size],
   limit: Size,
   ranking: Ranking,
 ) -> List<Size> {
   proved require are_in_order(stops, track.size), keeps_required(track, stops, required)
-  proved require code_through(track, stops, required).size <= limit
   proved require ranking.is_of(track.size)
-  claim keeps_required(track, stops, result) and code_through(track, stops, result).size <= limit
+  claim keeps_required(track, stops, result)
+  claim result == required or code_through(track, stops, result, length).size <= limit
 
   // A binary search. An added point can shorten a code by completing a retrace, so this may miss a
   // later cut that fits, but it only returns one that it has tried. It spans as many cuts as the
@@ -275,7 +298,7 @@ fn best_cut(
     }
 
     kept = kept_indexes(track, stops, ranking.order[..cut])
-    if code_through(track, stops, kept).size <= limit {
+    if code_through(track, stops, kept, length).size <= limit {
       best = kept
       low = middle + 1
     } else {
@@ -286,10 +309,10 @@ fn best_cut(
   best
 }
 
-fn code_through(track: [Point], stops: [Stop], kept: [Size]) -> Text {
+fn code_through(track: [Point], stops: [Stop], kept: [Size], length: Size?) -> Text {
   proved require are_in_order(stops, track.size), keeps_required(track, stops, kept)
 
-  codec.write(route_through(track, stops, kept))
+  codec.write(route_through(track, stops, kept, length))
 }
 
 // Whether a point is within `reach` of one of a route's legs, or of its start if it has no legs.

@@ -1,14 +1,15 @@
 import random
 import ./src/digits
 import ./src/geometry { farthest }
-import ./src/helpers { Place, distance_to_leg, float_error, path, tour }
+import ./src/helpers { Place, distance_to_leg, float_error, is_length, path, tour }
 
 const walk = path([(0, 0), (10, 0), (10, 5)])
 const lake = [Stop { at: 1, name: "lake" }]
 
 // Links that were already sent have to keep their meaning.
 test "a code, worked by hand" {
-  expect encode(walk, lake, 99).code == "bdcawackbbelake"
+  expect encode(walk, lake, 99).code == "cpdcawackbbelake"
+  expect decode("cpdcawackbbelake", 99) == Route { points: walk, stops: lake, length: 15 }
   expect decode("bdcawackbbelake", 99) == Route { points: walk, stops: lake }
 }
 
@@ -34,29 +35,32 @@ test "a track that fits comes back whole" (first: Point, others: List<Point>, na
   track = [first] + others
   stops = [Stop { at: 0, name }, Stop { at: 0, name: "湖 🥾" }, Stop { at: others.size, name: "" }]
   code = encode(track, stops, 1_000_000).code
-  expect decode(code, track.size) == Route { points: track, stops }
+  route = decode(code, track.size)
+  expect route.points == track and route.stops == stops and is_length(route.length, track)
 }
 
 test "a track that only just fits keeps a point that's in line" {
   line = path([(0, 0), (5, 0), (10, 0)])
-  expect decode(encode(line, [], 9).code, 3).points == line
-  expect decode(encode(line, [], 8).code, 3).points == [line[0], line[2]]
+  expect decode(encode(line, [], 10).code, 3).points == line
+  expect decode(encode(line, [], 9).code, 3).points == [line[0], line[2]]
 }
 
-test "a track whose whole code fits is still refused if its required points alone won't" {
+test "a track that folds shorter than its required points is still refused if those won't fit" {
   laps = path([(0, 0), (900, 0), (0, 0), (900, 0), (0, 0), (900, 0)])
   huts = [Stop { at: 2, name: "hut" }, Stop { at: 3, name: "hut" }]
+  expect codec.write(Route { points: laps, stops: huts }).size == 22
   expect encode(laps, huts, 22) fails :too_long(23)
 
-  code = encode(laps, huts, 23).code
-  expect code.size == 22
-  expect decode(code, 6) == Route { points: laps, stops: huts }
+  // With the length, the required points would take 26, but the whole track takes one less.
+  code = encode(laps, huts, 25).code
+  expect code.size == 25
+  expect decode(code, 6) == Route { points: laps, stops: huts, length: 4_500 }
 }
 
 test "a code with the way back folded, worked by hand" {
   there_and_back = path([(0, 0), (10, 0), (10, 5), (10, 0), (0, 0)])
-  expect encode(there_and_back, [], 99).code == "becawackbcca"
-  expect decode("becawackbcca", 99).points == there_and_back
+  expect encode(there_and_back, [], 99).code == "c4ecawackbcca"
+  expect decode(each("c4ecawackbcca", "becawackbcca"), 99).points == there_and_back
 }
 
 test "a code with laps and a name in any script, worked by hand" {
@@ -98,10 +102,54 @@ const ridge = path([(0, 0), (100, 240), (200, 400), (300, 290), (400, 0)])
 
 test "points go in order of importance as the limit shrinks" {
   (limit, kept, worst): (Size, List<Size>, Size) =
-    each((21, [0, 1, 2, 3, 4], 0), (20, [0, 2, 3, 4], 18), (16, [0, 2, 4], 41), (12, [0, 4], 400))
+    each((23, [0, 1, 2, 3, 4], 0), (22, [0, 2, 3, 4], 18), (18, [0, 2, 4], 41), (14, [0, 4], 400))
   encoded = encode(ridge, [], limit)
   expect decode(encoded.code, 9).points == kept.map(at => ridge[at])
   expect encoded.deviation == worst
+  expect decode(encoded.code, 9).length == 904
+}
+
+test "a small hike comes back with its length" {
+  stops = [Stop { at: 2, name: "summit" }]
+  encoded = encode(ridge, stops, 100)
+  expect encoded.deviation == 0
+  expect decode(encoded.code, 5) == Route { points: ridge, stops, length: 904 }
+}
+
+test "a length is rounded once" {
+  diagonal = List.filled_by(1_001, i => Point { x: i, y: i })
+  expect decode(encode(diagonal, [], 40).code, 1_001).length == 1414
+  expect decode(encode(path([(0, 0), (2, 2)]), [], 40).code, 2).length == 3
+}
+
+test "doubling back counts toward the length, though the route loses it" {
+  xs = List.filled_by(100, i => 10 * i)
+    + List.filled_by(80, i => 1_000 - 10 * i)
+    + List.filled_by(101, i => 200 + 10 * i)
+  route = decode(encode(xs.map(x => Point { x, y: 0 }), [], 40).code, 281)
+  expect route == Route { points: path([(0, 0), (1_200, 0)]), stops: [], length: 2_800 }
+}
+
+test "a hike that goes nowhere has a length of 0" {
+  track = List.filled(each(1, 3), Point { x: 5, y: 5 })
+  expect decode(encode(track, [], 40).code, 3).length == 0
+}
+
+test "a hike from corner to corner comes back with its length" {
+  corners = path([(-1_000_000_000, -1_000_000_000), (1_000_000_000, 1_000_000_000)])
+  track = List.filled_by(1_000, i => corners[i % 2])
+  route = decode(encode(track, [], 200).code, 1_000)
+  expect route == Route { points: track, stops: [], length: 2_825_598_697_621 }
+}
+
+test "a hike whose required points leave no room for its length is sent without one" {
+  // The length takes three characters, and the second point would take two.
+  track = path([(0, 0), (0, 9), (2_000, 0)])
+  ends = Route { points: [track[0], track[2]], stops: [] }
+  expect encode(track, [], 8) fails :too_long(9)
+  expect decode(encode(track, [], each(9, 10, 11)).code, 3) == ends
+  expect decode(encode(track, [], each(12, 13)).code, 3) == Route { ..ends, length: 2_009 }
+  expect decode(encode(track, [], 14).code, 3) == Route { points: track, stops: [], length: 2_009 }
 }
 
 test "a stop outlasts a point that matters more to the shape" {
@@ -164,7 +212,8 @@ fn expect_promises(track: [Point], stop_picks: [u8], limit: Size) {
   // The required points alone, as a track of their own.
   required = Set.of([0] + indexes + [track.size - 1]).keys()
   bare_stops = stops.map(stop => Stop { ..stop, at: required.count(at => at < stop.at) })
-  needed = codec.write(Route { points: required.map(at => track[at]), stops: bare_stops }).size
+  bare = Route { points: required.map(at => track[at]), stops: bare_stops }
+  needed = codec.write(bare).size
   if needed > limit {
     expect encode(track, stops, limit) fails :too_long(size) and size == needed
     return
@@ -177,7 +226,14 @@ fn expect_promises(track: [Point], stop_picks: [u8], limit: Size) {
   expect decode(encoded.code[..limit % encoded.code.size], track.size) fails :cut_short
   expect decode(encoded.code[..encoded.code.size - 1], track.size) fails :cut_short
 
-  Route { points, stops: decoded_stops, length: _ } = decode(encoded.code, track.size)
+  Route { points, stops: decoded_stops, length } = decode(encoded.code, track.size)
+  if length is none {
+    expect codec.write(Route { ..bare, length: length_of(track) }).size > limit
+    expect points == bare.points
+  } else {
+    expect is_length(length, track)
+  }
+
   expect points.first() == track.first() and points.last() == track.last()
   expect decoded_stops.map(stop => (stop.name, points[stop.at]))
     == stops.map(stop => (stop.name, track[stop.at]))
@@ -210,14 +266,18 @@ test "so does one that crosses itself" (places: List<Place>, picks: List<u8>, li
 // A slow model of which points stay, for a track that never comes back to a place. It adds the
 // point that's farthest from its leg while there's room, and ends at the closest route that it has
 // seen.
-// No points stay if the start and the finish won't fit.
+// No points stay if the start and the finish won't fit. All the others give way to the length.
 fn plain_thinning(track: [Point], limit: Size) -> List<Point> {
-  if codec.write(Route { points: track, stops: [] }).size <= limit { return track }
+  ends: List<Point> = [track[0], track[track.size - 1]]
+  if codec.write(Route { points: ends, stops: [] }).size > limit { return [] }
 
-  var kept: List<Size> = [0, track.size - 1], best = List<Point>(), least_square = Int.max_value()
+  length = length_of(track)
+  if codec.write(Route { points: track, stops: [], length }).size <= limit { return track }
+
+  var kept: List<Size> = [0, track.size - 1], best = ends, least_square = Int.max_value()
   loop {
     points = kept.map(at => track[at])
-    if codec.write(Route { points, stops: [] }).size > limit { return best }
+    if codec.write(Route { points, stops: [], length }).size > limit { return best }
 
     // On a tie, the longer leg is split, and then the earlier one.
     legs = List.filled_by(kept.size - 1, i => (kept[i], kept[i + 1]))
@@ -247,13 +307,13 @@ test "at every limit, the points that stay are the model's" (seed: u64) {
 
 test "one more character doesn't spoil a route that has lost a loop" {
   track = tour([3, 0, 4, 3, 1, 3, 5])
-  expect encode(track, [], 26).deviation == 553
-  expect encode(track, [], 27).deviation <= 553
+  expect encode(track, [], 29).deviation == 553
+  expect encode(track, [], 30).deviation <= 553
 }
 
 test "one more character doesn't spoil a route that only fits by folding" {
   track = tour([0, 3, 4, 4, 4, 3, 1, 0, 2, 1, 3, 1, 0, 0, 1, 2])
-  expect encode(track, [], 20).deviation <= encode(track, [], 19).deviation
+  expect encode(track, [], 23).deviation <= encode(track, [], 22).deviation
 }
 
 type StopCount = Int where 0 <= it <= 2
@@ -267,7 +327,7 @@ test "more room never gives a worse route" (seed: u64, stop_count: StopCount) {
     indexes = List.filled_by(stop_count, _ => rng.below(track.size)).sorted()
     stops = indexes.map(at => Stop { at, name: "" })
     var least = Int.max_value()
-    for limit in 0..70 {
+    for limit in 0..74 {
       encoded = encode(track, stops, limit) catch :too_long(_) { continue }
       expect encoded.deviation <= least
       least = encoded.deviation

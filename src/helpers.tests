@@ -32,12 +32,12 @@ pub fn distance_to_leg(p: Point, a: Point, b: Point) -> F64 {
 // More than the model's rounding error anywhere on the grid.
 pub const float_error = 0.00001
 
-// A plain model of a track's length, in floats.
-pub fn plain_length(track: [Point]) -> F64 {
+// Whether there's a length, and it's the track's, rounded. This is a plain model, in floats.
+pub fn is_length(length: Size?, track: [Point]) -> Bool {
   var sum = 0.0
   for at in 1..track.size {
     sum += F64(track[at].x - track[at - 1].x).hypot(F64(track[at].y - track[at - 1].y))
   }
 
-  sum
+  length is some(units) and (F64(units) - sum).abs() <= 0.5 + F64(track.size) * float_error
 }

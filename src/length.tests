@@ -1,4 +1,4 @@
-import ./helpers { float_error, path, plain_length }
+import ./helpers { is_length, path }
 import ./route { max_coordinate }
 
 test "a length is the sum of its legs, on every pass" {
@@ -25,6 +25,5 @@ test "a million legs lose nothing, whether they're short or cross the grid" {
 }
 
 test "a length is the model's, rounded" (track: List<Point>) {
-  length = length_of(track) else panic("a drawn track is short")
-  expect (F64(length) - plain_length(track)).abs() <= 0.5 + F64(track.size) * float_error
+  expect is_length(length_of(track), track)
 }

@@ -99,10 +99,11 @@ fn marks(size: Size, indexes: [Size]) -> List<Bool> {
 }
 
 // The route through the points at the indexes `kept`.
-pub fn route_through(track: [Point], stops: [Stop], kept: [Size]) -> Route {
+pub fn route_through(track: [Point], stops: [Stop], kept: [Size], length: Size? = none) -> Route {
   proved require are_in_order(stops, track.size), keeps_required(track, stops, kept)
   claim is_thinned(result, track, stops, kept)
   claim has_required(result, track, stops)
+  claim result.length == length
 
   Route {
     points: kept.map(at => track[at]),
@@ -110,5 +111,6 @@ pub fn route_through(track: [Point], stops: [Stop], kept: [Size]) -> Route {
       at: kept.partition_point(at => at < stop.at),
       name: stop.name,
     }),
+    length,
   }
 }

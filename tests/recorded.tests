@@ -2,7 +2,7 @@
 
 import math { tau }
 import random
-import ../src/helpers { distance_to_leg, float_error, path, recorded_tour }
+import ../src/helpers { distance_to_leg, float_error, is_length, path, recorded_tour }
 import ../src/route { Point, Route, Stop }
 import ../trail { Encoded, decode, encode, encode_recorded }
 
@@ -36,15 +36,22 @@ fn folded(track: [Point], stops: [Stop], limit: Size, tolerance: Size, without: 
 
   route = decode(encoded.code, track.size)
   expect route.points.first() == track.first() and route.points.last() == track.last()
+  expect is_length(route.length, track)
   route
 }
 
 test "out and back" {
   expect out_and_back.size == 901
-  route = folded(out_and_back, [], 120, 10, without: 165)
+  route = folded(out_and_back, [], 120, 10, without: 168)
   expect route.points.any(point => point.x >= 1990)
   expect route.points.last() == Point { x: 2, y: 7 }
   expect encode_recorded(out_and_back, [], 120, 0) == encode(out_and_back, [], 120)
+}
+
+test "the length is the same at any limit or tolerance" {
+  limit = each(40, 120, 5_000)
+  expect decode(encode(out_and_back, [], limit).code, 901).length == 8849
+  expect decode(encode_recorded(out_and_back, [], limit, 10).code, 901).length == 8849
 }
 
 test "a stop on the way back" {
@@ -78,7 +85,7 @@ test "the far bank" {
   track = way_out + far_bank
   points = decode(encode_recorded(track, [], 120, 10).code, track.size).points
   expect points.map(point => far_bank.has(point)).is_sorted()
-  _ = folded(track, [], 120, 50, without: 165)
+  _ = folded(track, [], 120, 50, without: 168)
 }
 
 fn rounded(x: F64) -> Int { x.round().to_int() else panic("it's on the grid") }
@@ -100,7 +107,7 @@ test "a winding trail, with a wandering signal" {
 test "a track that fits whole has no stand-ins" {
   track = path([(0, 0), (900, 0), (900, 900), (901, 1), (1, 1)])
   expect encode_recorded(track, [], 100, 10)
-    == Encoded { code: "bfcaA5eacA5ceAZ4A5daa", deviation: 0 }
+    == Encoded { code: "cCWdfcaA5eacA5ceAZ4A5daa", deviation: 0 }
 }
 
 fn drawn_stops(edit rng: random.Rng, track: [Point], count: Size) -> List<Stop> {
@@ -206,6 +213,13 @@ test "at every limit, a tolerance keeps the promises and never does harm" (
 
     route = decode(encoded.code, track.size)
     expect route.stops.size == stops.size
+    if route.length is none {
+      // Only a code with no room for a length has none, and these take four characters at most.
+      expect encoded == plain and limit < plain.code.size + 4
+    } else {
+      expect is_length(route.length, track)
+    }
+
     expect least_deviation(route, track, stops, tolerance) <= F64(encoded.deviation) + float_error
   }
 }

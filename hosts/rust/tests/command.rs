@@ -40,8 +40,8 @@ fn a_hike_comes_back_from_its_link() {
 #[test]
 fn the_limit_covers_the_whole_link() {
     let hike = "0 0\n100 240\n200 400\n300 290\n400 0\n";
-    let printed = run(&["encode", "41"], hike).unwrap();
-    assert!(printed.find('\n').unwrap() <= 41);
+    let printed = run(&["encode", "43"], hike).unwrap();
+    assert!(printed.find('\n').unwrap() <= 43);
     assert!(printed.ends_with("\nworst deviation: 41\n"));
     assert_eq!(open_link(&printed), "0 0\n200 400\n400 0\n");
 }
@@ -95,10 +95,10 @@ fn a_tolerance_folds_a_recorded_way_back() {
 }
 
 #[test]
-fn without_a_tolerance_the_link_is_what_it_always_was() {
+fn without_a_tolerance_the_link_is_that_of_a_tolerance_of_0() {
     let printed =
-        "https://trails.example/t/b3caFqL2FqL1FqL2FqL1FqL2FqL1FqL2FqL1FqL2FqL1FqL2FqL1FqL2\
-        ANhL1FlL0FpLlFpLmFpLlFpLmFpLlFpLmFpLlFpLmFpLlFpLmFpLlANoLmFhLla\nworst deviation: 165\n";
+        "https://trails.example/t/cIFo1caFqL2FqL1FqL2FqL1FqL2FqL1FqL2FqL1FqL2FqL1FqL2FqL1FqL2\
+        ANhL1FlL0FpLlFpLmFpLlFpLmFpLlFpLmFpLlFpLmFpLlA5lLmFhLla\nworst deviation: 168\n";
     for args in [&["encode", "145"][..], &["encode", "145", "0"]] {
         assert_eq!(run(args, &out_and_back()).unwrap(), printed);
     }

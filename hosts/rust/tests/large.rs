@@ -46,6 +46,20 @@ fn is_near_leg(p: &Point, a: &Point, b: &Point, reach: usize) -> bool {
     (x - part * leg_x).hypot(y - part * leg_y) <= reach as f64 + 1e-5
 }
 
+/// Whole units are added apart from fractions, since a float can't hold the largest sums closely.
+fn assert_is_length(length: usize, track: &[Point]) {
+    let (mut units, mut fractions) = (0, 0.0);
+    for leg in track.windows(2) {
+        let square = (leg[1].x - leg[0].x).pow(2) + (leg[1].y - leg[0].y).pow(2);
+        let root = (square as f64).sqrt();
+        let whole = root as i64;
+        units += whole;
+        fractions += (square - whole * whole) as f64 / (root + whole as f64).max(1.0);
+    }
+    let error = (length as i64 - units) as f64 - fractions;
+    assert!(error.abs() <= 0.51, "{length} is off by {error}");
+}
+
 fn encode_and_check(name: &str, track: &[Point], limit: usize) -> Encoded {
     let encode = |stops: &[Stop]| encode(track, stops, limit).unwrap();
     time_and_check(name, track, limit, encode).0
@@ -92,6 +106,8 @@ fn time_and_check(
         (stop.name.as_str(), &points[stop.at]),
         ("lunch", &track[stops[0].at])
     );
+
+    assert_is_length(route.length.unwrap(), track);
 
     // Each point is near a leg that's no earlier than the last point's.
     let mut leg = 0;
