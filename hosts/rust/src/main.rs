@@ -57,6 +57,10 @@ fn print_hike(link: &str) -> Result<()> {
         }
         println!();
     }
+    if let Some(length) = route.length {
+        // This isn't on standard output, so that what's there is still a hike.
+        eprintln!("length: {length}");
+    }
     Ok(())
 }
 

@@ -6,6 +6,11 @@ use std::process::{Command, Stdio};
 
 /// Returns what the command printed, or its complaint if it failed.
 fn run(args: &[impl AsRef<OsStr>], input: &str) -> Result<String, String> {
+    run_with_stderr(args, input).map(|(stdout, _)| stdout)
+}
+
+/// Like `run`, but a command that succeeds also gives what it printed on standard error.
+fn run_with_stderr(args: &[impl AsRef<OsStr>], input: &str) -> Result<(String, String), String> {
     let mut child = Command::new(env!("CARGO_BIN_EXE_trail-link"))
         .args(args)
         .stdin(Stdio::piped())
@@ -20,9 +25,10 @@ fn run(args: &[impl AsRef<OsStr>], input: &str) -> Result<String, String> {
         .write_all(input.as_bytes())
         .unwrap();
     let output = child.wait_with_output().unwrap();
+    let text = |bytes| String::from_utf8(bytes).unwrap();
     match output.status.code() {
-        Some(0) => Ok(String::from_utf8(output.stdout).unwrap()),
-        Some(1) => Err(String::from_utf8(output.stderr).unwrap()),
+        Some(0) => Ok((text(output.stdout), text(output.stderr))),
+        Some(1) => Err(text(output.stderr)),
         _ => panic!("{output:?}"),
     }
 }
@@ -35,6 +41,27 @@ fn open_link(printed: &str) -> String {
 fn a_hike_comes_back_from_its_link() {
     let hike = "0 0\n10 0 Lac d'Été\n10 -5\n";
     assert_eq!(open_link(&run(&["encode", "80"], hike).unwrap()), hike);
+}
+
+#[test]
+fn a_length_is_printed_apart_from_the_hike() {
+    let summit = "0 0\n100 240\n200 400 summit\n300 290\n400 0\n";
+    for (hike, note) in [(summit, "length: 904\n"), ("5 5\n", "length: 0\n")] {
+        let printed = run(&["encode", "125"], hike).unwrap();
+        let link = printed.lines().next().unwrap();
+        assert_eq!(
+            run_with_stderr(&["decode", link], "").unwrap(),
+            (hike.into(), note.into())
+        );
+    }
+}
+
+#[test]
+fn a_link_that_was_already_sent_prints_no_length() {
+    assert_eq!(
+        run_with_stderr(&["decode", "becaL4YzFqGcFqRvbbgsummit"], "").unwrap(),
+        ("0 0\n200 400 summit\n300 290\n400 0\n".into(), "".into())
+    );
 }
 
 #[test]
