@@ -6,7 +6,7 @@ import ./src/geometry {
   Fraction, covers, deviation, deviation_from, ends_are_near, is_least_cover, is_least_reach,
   is_near, is_near_spot, least_reach_covers, legs_are_near,
 }
-import ./src/length { length_of }
+import ./src/length { is_length_of, length_of }
 import ./src/ranking { Ranking, most_places, rank, rank_passes }
 import ./src/route {
   Point, Route, Stop, are_in_order, are_rising, is_first_misplaced, misplaced_stop, stops_size,
@@ -49,7 +49,7 @@ export fn encode(track: [Point], stops: [Stop], limit: Size) -> Encoded fails En
     }
   }
 
-  // **A larger `max_points` gives the same route,** so the next two claims hold for those too.
+  // **A larger `max_points` gives the same route,** so the claims below hold for those too.
   claim if succeeds {
     every max_points: Size {
       if max_points >= track.size {
@@ -64,6 +64,19 @@ export fn encode(track: [Point], stops: [Stop], limit: Size) -> Encoded fails En
     route = decode(result.code, track.size)
     any kept: List<Size> {
       is_thinned(route, track, stops, kept) and is_least_reach(track, kept, result.deviation)
+    }
+  }
+
+  // **A length is that of the whole track.**
+  claim if succeeds and track.size <= 42_000_000 {
+    if decode(result.code, track.size).length is some(length) { is_length_of(length, track) }
+  }
+
+  // **There's a length if the start, the finish and the stops leave room for it.**
+  claim if succeeds and track.size <= 25_000_000 {
+    required = kept_indexes(track, stops, [])
+    if code_through(track, stops, required, length_of(track)).size <= limit {
+      decode(result.code, track.size).length is not none
     }
   }
 
@@ -157,7 +170,7 @@ export fn encode_recorded(track: [Point], stops: [Stop], limit: Size, tolerance:
     }
   }
 
-  // **A larger `max_points` gives the same route,** so the next two claims hold for those too.
+  // **A larger `max_points` gives the same route,** so the claims below hold for those too.
   claim if succeeds {
     every max_points: Size {
       if max_points >= track.size {
@@ -173,6 +186,19 @@ export fn encode_recorded(track: [Point], stops: [Stop], limit: Size, tolerance:
     any kept: List<Size> {
       stands_for(route, track, stops, kept, tolerance)
         and is_least_cover(result.deviation, route.points, track, kept)
+    }
+  }
+
+  // **A length is that of the whole track.**
+  claim if succeeds and track.size <= 42_000_000 {
+    if decode(result.code, track.size).length is some(length) { is_length_of(length, track) }
+  }
+
+  // **There's a length if the start, the finish and the stops leave room for it.**
+  claim if succeeds and track.size <= 25_000_000 {
+    required = kept_indexes(track, stops, [])
+    if code_through(track, stops, required, length_of(track)).size <= limit {
+      decode(result.code, track.size).length is not none
     }
   }
 
@@ -236,6 +262,9 @@ export fn decode(code: Str, max_points: Size) -> Route fails DecodeError {
   claim if succeeds { 1 <= result.points.size <= max_points }
   claim if succeeds { are_in_order(result.stops, result.points.size) }
   claim if succeeds { stops_size(result.stops) <= 4 * code.size }
+
+  // **No length is made up for a link that was sent before codes had one.** Those begin with b.
+  claim if succeeds and code.starts_with("b") { result.length is none }
 
   codec.read(code, max_points)
 }

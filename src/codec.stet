@@ -28,6 +28,7 @@ pub fn read(code: Str, max_points: Size) -> Route {
   claim terminates
   claim if succeeds { result.is_sound() and result.points.size <= max_points }
   claim if succeeds { stops_size(result.stops) <= 4 * code.size }
+  claim if succeeds and code.starts_with("b") { result.length is none }
 
   outline = layout.read(digits.read(code))
   points = unfold(outline.moves, max_points)

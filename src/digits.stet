@@ -80,6 +80,7 @@ pub fn read(text: [u8]) -> List<Size> {
   claim never panics
   claim terminates
   claim if succeeds { result.size <= text.size }
+  claim if succeeds and text.first() == 'b' { result.first() == 1 }
   claim if scan(text) is some(done) and done.leading == 0 { succeeds and result == done.numbers }
   claim if scan(text) is some(done) and done.leading > 0 { fails :cut_short }
 
@@ -89,6 +90,7 @@ pub fn read(text: [u8]) -> List<Size> {
 
     // This bounds the list on the way to a refusal too.
     invariant numbers.size <= at
+    invariant if at > 0 and text[0] == 'b' { numbers.first() == 1 }
 
     digit = digit_of(byte) else fail DecodeError.bad_character(at)
     if digit < base {

@@ -77,6 +77,7 @@ pub fn read(numbers: [Size]) -> Outline {
   claim terminates
   claim if succeeds { 2 * result.moves.size <= numbers.size }
   claim if succeeds { stops_size(result.stops) <= 4 * numbers.size }
+  claim if succeeds and numbers.first() == version_without_length { result.length is none }
   claim every written: Outline {
     if numbers == layout(written) { succeeds and result == written }
   }
