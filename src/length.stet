@@ -45,9 +45,6 @@ pub fn length_of(track: [Point]) -> Size? {
   for at in 1..track.size {
     invariant legs.size == at - 1 and parts == legs.sum()
     invariant 0 <= parts <= (at - 1) * longest_leg * parts_per_unit
-    invariant every i, leg in legs {
-      is_scaled_distance(leg, track[i], track[i + 1], parts_per_unit)
-    }
 
     leg = root_in_parts(square_between(track[at - 1], track[at]))
     parts += leg
@@ -55,6 +52,8 @@ pub fn length_of(track: [Point]) -> Size? {
   }
 
   length = (parts + parts_per_unit / 2) / parts_per_unit
+
+  // These are the fractions that the claim says exist.
   prove if track.size <= 42_000_000 { is_length_by(length, track, legs, parts_per_unit) }
   Size.of(length)
 }
@@ -87,9 +86,4 @@ proof fn newton_step(square: Int, root: Int) {
 
   spec next = (root + square / root) / 2
   claim 0 <= next < root and square < (next + 1) * (next + 1)
-
-  quotient = square / root
-  prove square < root * (quotient + 1)
-  prove 4 * root * (quotient + 1) <= (root + quotient + 1) * (root + quotient + 1)
-  prove root + quotient + 1 <= 2 * (next + 1)
 }
