@@ -1,5 +1,5 @@
 # A Trail in a Link
-A library for a Rust server that packs a suggested hike into a short code of letters and digits, and unpacks codes from strangers. It stores the differences between points, refers back to stretches that are exactly retraced, and drops the points that matter least until the code fits your limit. Given a tolerance, it also folds the way back and the laps of a recorded hike.
+A library for a Rust server that packs a suggested hike into a short code of letters and digits, and unpacks codes from strangers. It stores the differences between points, refers back to stretches that are exactly retraced, and drops the points that matter least until the code fits your limit. Given a tolerance, it also folds the way back and the laps of a recorded hike. The code also says how long the whole hike is.
 
 ## Use it
 Build the crate, and add `stet_trail = { path = "dist/rust" }` to your dependencies.
@@ -13,17 +13,18 @@ fn main() -> Result<(), Box<dyn std::error::Error>> {
     let track = [(0, 0), (100, 240), (200, 400), (300, 290), (400, 0)].map(|(x, y)| Point { x, y });
     let stops = [Stop { at: 2, name: "summit".into() }];
 
-    let encoded = encode(&track, &stops, 25)?;
-    println!("{} is within {}", encoded.code, encoded.deviation); // becaL4YzFqGcFqRvbbgsummit is within 18
+    let encoded = encode(&track, &stops, 27)?;
+    println!("{} is within {}", encoded.code, encoded.deviation); // c7fecaL4YzFqGcFqRvbbgsummit is within 18
 
     let route = decode(&encoded.code, 100_000)?;
     assert_eq!(route.points[route.stops[0].at], track[2]);
+    assert_eq!(route.length, Some(904));
     Ok(())
 }
 ```
 - **Points** are on a flat grid, with whole coordinates up to a billion either way. You choose the projection and the unit, such as UTM metres. The deviation is in that unit, rounded up.
 - **A stop** names a point of the track by its index. Give stops in the track's order.
-- **`encode`** fails with `EmptyTrack`, `MisplacedStop` or `TooLong { needed }`. The limit is on the code, so subtract the rest of your link. `TooLong` goes by the start, finish and stops alone, even in the rare case that the whole track folds into a shorter code than they do.
+- **`encode`** fails with `EmptyTrack`, `MisplacedStop` or `TooLong { needed }`. The limit is on the code, so subtract the rest of your link. `TooLong` goes by the start, finish and stops alone, without the hike's length, even in the rare case that the whole track folds into a shorter code than they do.
 - **`decode`** takes the most points that you'll accept, since a few characters can hold millions of laps. Pass the size of the longest track that you'd encode. Escape a stop's name before you show it.
 
 hosts/rust is a small caller. Once the crate is built:
@@ -31,9 +32,22 @@ hosts/rust is a small caller. Once the crate is built:
     cd hosts/rust
     cargo run -q -- encode 90 < summit.txt
     cargo run -q -- encode 90 15 < summit.txt   # with a tolerance of 15
-    cargo run -q -- decode https://trails.example/t/becaL4YzFqGcFqRvbbgsummit
+    cargo run -q -- decode https://trails.example/t/c7fecaL4YzFqGcFqRvbbgsummit
 
-Its tests run with `cargo test --release`. The format is described at the top of src/layout.stet and src/digits.stet.
+If a link has a length, `decode` prints `length: N` on standard error, so that its output is still a hike. Its tests run with `cargo test --release`. The format is described at the top of src/layout.stet and src/digits.stet.
+
+## How long the hike is
+Show `route.length`, since the decoded points may measure much less than the hike. It's the sum of the straight distances between neighbouring points of the track as given, in units of the grid, whatever was dropped, moved or folded. Every pass counts. So does a signal that wanders during a rest, so clean the track first if you don't want that.
+- The sum is rounded once, to the nearest whole number. Within a hundredth of a half, it may go either way. That holds for up to 42 million points. Beyond that, the sum may fall short by another hundredth for each further 42 million.
+- It counts toward the limit, and points that may be dropped give way to it. A length under 900,000 adds four characters at most.
+- `decode` gives what the code holds, and never checks it against the route. So a stranger's link can claim any length.
+
+It's `None`, which isn't the same as 0, only in these cases:
+- The link was made before codes had a length. It opens as it always did.
+- The start, the finish and the stops fit the limit, but leave no room for the length. The link then has just those points. For a length under 900,000, a limit of `needed` plus four always has room.
+- The length is over 2^56, which takes more than 25 million points, even from corner to corner of the grid.
+
+A decoder from before codes had a length refuses one that has it, as `UnknownVersion`.
 
 ## Recorded hikes
 A recording never repeats itself exactly, so `encode` can't fold it. `encode_recorded(&track, &stops, limit, tolerance)` can. The tolerance is how far apart two passes may be and still count as one path, in units of the grid. A point may then be replaced by a **stand-in**, which is another of the track's points, no farther from it than the tolerance. The start, the finish and the stops never are. The deviation covers those moves too, and `decode` opens the code like any other.
@@ -49,8 +63,8 @@ Of `encode`, for every track, list of stops and limit:
 - A code is never longer than the limit, and has only ASCII letters and digits.
 - It decodes, if `max_points` is at least the track's size, to some of the track's own points, in the track's order. Those include the start, the finish and each stop. The stops keep their order and names, and each is at its own visit, so one on the way back stays on the way back.
 - No point of the track is farther from that route than the reported deviation, which is the least whole number that covers each point's distance to the leg that replaced it.
-- A track that has a point, with its stops on it and in order, is refused exactly when the code for its start, finish and stops alone is over the limit, and `needed` is that code's length. Any other track is refused as empty, or with the index of its first misplaced stop.
-- A track that isn't refused comes back whole if its whole code is no longer than the limit.
+- A track that has a point, with its stops on it and in order, is refused exactly when the code for its start, finish and stops alone, with no length, is over the limit, and `needed` is that code's length. Any other track is refused as empty, or with the index of its first misplaced stop.
+- A track that isn't refused comes back whole if its whole code, with its length, is no longer than the limit.
 - A code that has lost any number of characters from its end is refused as `CutShort`.
 
 Of `encode_recorded`, for every tolerance too:
@@ -60,7 +74,12 @@ Of `encode_recorded`, for every tolerance too:
 - It decodes, if `max_points` is at least the track's size, to points that each stand for one of the track's, in the track's order. Each is a point of the track, and within the tolerance of the one that it stands for. The start, the finish and the stops aren't moved, and the stops keep their order, their names and their own visits.
 - No point of the track is farther from that route than the reported deviation, which is the least whole number that covers each point's distance to its stand-in, or to the leg that replaced it.
 
+Of the length, for both ways to encode:
+- For a track of up to 42 million points, a length that's decoded is within 0.51 of the true sum of the whole track's distances.
+- For a track of up to 25 million points, there is a length whenever the code for the start, the finish, the stops and the length fits the limit.
+
 Of `decode`, whatever the text:
+- A code in the first version, as every link was before codes had a length, is never given one.
 - It never panics or loops forever. A route that it returns has from 1 to `max_points` points, and its stops are on it and in order.
 - What it builds is bounded, even on the way to a refusal. It never holds more than `max_points` points, one number for each byte of the code, one move and one stop for every two bytes, or names that take more than four times the code's size.
 
@@ -78,10 +97,11 @@ Of `decode`, whatever the text:
 - That a tolerance ever helps. Examples and drawn laps show recorded passes folding in either direction, whole or in part, and on both sides of a stop.
 - That retraced stretches make the code shorter, and that the latest 32 visits are searched for them. Folding is compared with a plain model too.
 - The exact characters of the format, so that codes which were already sent keep their meaning.
+- That a length under 900,000 adds four characters at most, and that a link with no room for its length has only the start, the finish and the stops.
 - That `decode` takes at most 224 bytes for each byte of the code, plus 64 times `max_points`, plus 25 KB. That's under 7 MB for 2,000 characters and 100,000 points. The route that Rust gets is a copy on top of that.
 - The Rust caller.
 
 ## Speed
-With a limit of 2,000 characters, a hike of 5,000 points took 5 ms to encode, and one of a million took half a second. At worst the time grows with the points times the limit: a million points took 4 to 11 s where they jittered in one spot, looped from one place, or made even switchbacks or one long diagonal. So bound the size of the tracks that you accept.
+With a limit of 2,000 characters, a hike of 5,000 points took 5 ms to encode, and one of a million took half a second. At worst the time grows with the points times the limit: a million points took 4 to 11 s where they jittered in one spot, looped from one place, or made even switchbacks or one long diagonal. So bound the size of the tracks that you accept. Measuring the length takes about 40 ms for a million points.
 
 `encode_recorded` calls `encode` first, so it's never faster. With the same limit and a tolerance of 15, a recorded hike of 5,000 points took under 10 ms. One of a million took 0.6 s out and back, and 1 to 5 s in laps, where short laps are the slowest. The slower shapes are those above, and a zigzag that keeps widening: a million points took 8 s in even switchbacks, 13 s in that zigzag or jittering in one spot, and 18 s along one diagonal.
