@@ -58,41 +58,41 @@ A recording never repeats itself exactly, so `encode` can't fold it. `encode_rec
 - A larger tolerance needn't give a smaller deviation. But none gives a larger one than `encode` does, and with room to spare you'll often get `encode`'s answer.
 
 ## What's proved
-Of `encode`, for every track, list of stops and limit:
-- It never panics or loops forever.
+Of both ways to encode, for every track, list of stops, limit and tolerance:
+- A call never panics or loops forever.
 - A code is never longer than the limit, and has only ASCII letters and digits.
-- It decodes, if `max_points` is at least the track's size, to some of the track's own points, in the track's order. Those include the start, the finish and each stop. The stops keep their order and names, and each is at its own visit, so one on the way back stays on the way back.
-- No point of the track is farther from that route than the reported deviation, which is the least whole number that covers each point's distance to the leg that replaced it.
-- A track that has a point, with its stops on it and in order, is refused exactly when the code for its start, finish and stops alone, with no length, is over the limit, and `needed` is that code's length. Any other track is refused as empty, or with the index of its first misplaced stop.
-- A track that isn't refused comes back whole if its whole code, with its length, is no longer than the limit.
-- A code that has lost any number of characters from its end is refused as `CutShort`.
+- A code decodes, if `max_points` is at least the track's size. One that has lost any number of characters from its end is refused as `CutShort`.
+- The route has the start, the finish and each stop, exactly where they were. The stops keep their order and names, and one on the way back stays on the way back.
+- No point of the track is farther from the route than the reported deviation. That's the least whole number that covers each dropped point's distance to the leg that replaced it, and each moved point's distance to its stand-in.
+- An empty track is refused, and so is one with a stop that's off it or out of order. The error names the first such stop.
+- Any other track is refused exactly when the code for just its start, finish and stops is over the limit. That code leaves out the hike's length, and `needed` is how many characters it takes.
+- A track that isn't refused comes back whole, with nothing moved, if all of it fits the limit along with the hike's length.
 
-Of `encode_recorded`, for every tolerance too:
-- It never panics or loops forever, and is refused exactly when `encode` is, with the same error.
-- Its answer is `encode`'s, unless the tolerance is over 0 and the deviation is smaller. A track whose whole code fits, and that isn't refused, comes back whole with no stand-ins.
-- A code is never longer than the limit, has only ASCII letters and digits, and is refused as `CutShort` if it has lost its end.
-- It decodes, if `max_points` is at least the track's size, to points that each stand for one of the track's, in the track's order. Each is a point of the track, and within the tolerance of the one that it stands for. The start, the finish and the stops aren't moved, and the stops keep their order, their names and their own visits.
-- No point of the track is farther from that route than the reported deviation, which is the least whole number that covers each point's distance to its stand-in, or to the leg that replaced it.
+Of the route's other points:
+- With `encode`, they're the track's own points, in the track's order.
+- With `encode_recorded`, each stands for one of the track's points, in the track's order. It's that point, or another of the track's that's within the tolerance of it.
+- `encode_recorded` gives the same answer as `encode`, unless the tolerance is over 0 and its deviation is smaller.
 
-Of the length, for both ways to encode:
-- For a track of up to 42 million points, a length that's decoded is within 0.51 of the true sum of the whole track's distances.
-- For a track of up to 25 million points, there is a length whenever the code for the start, the finish, the stops and the length fits the limit.
+Of the hike's length, for both ways to encode:
+- For a track of up to 42 million points, a decoded length is within 0.51 of the true length of the whole track.
+- For a track of up to 25 million points, a link has a length whenever the start, the finish, the stops and the length fit the limit.
 
 Of `decode`, whatever the text:
-- A code in the first version, as every link was before codes had a length, is never given one.
 - It never panics or loops forever. A route that it returns has from 1 to `max_points` points, and its stops are on it and in order.
-- What it builds is bounded, even on the way to a refusal. It never holds more than `max_points` points, one number for each byte of the code, one move and one stop for every two bytes, or names that take more than four times the code's size.
+- It never gives a length for a link that was made before codes had one. That such a link still opens to the same route is only tested.
+- It never holds more than `max_points` points, even on the way to a refusal. Its other lists, such as the stops and their names, grow only in proportion to the code's size.
 
 ## Where the proofs stop
+- They don't say that a route is a good one. Where the whole track doesn't fit, a route of just the start, the finish and the stops would meet them, if it reported its true deviation.
+- "Fits" goes by the codes that this library writes. Nothing proves that those are short.
 - They suppose that memory doesn't run out, and set no limit on how long a call takes, or on the memory that encoding takes.
-- The limits on `decode` count the items in its lists, and not their bytes or spare room. They grow with the code, so bound the length of the links that you accept.
+- The limits on `decode` count the items in its lists, and not their bytes or spare room. They grow with the code, so bound the size of the links that you accept.
 - Where a track comes back to a place, or a stand-in is near several points, a route may match the track in more than one way. The deviation is the least for one such match, and another may give a smaller one.
-- The length of a code is whatever this library's writer makes it. Nothing proves that it's short.
-- A code that was changed in any other way than losing its end may decode to another route.
+- A code that was changed in any other way than losing its end may decode to another route, or another length.
 - They cover coordinates on the grid, and a limit, a tolerance, a `max_points` or a stop's index of up to 2^56. Those are checked on every call from Rust, and anything else, such as a limit of `usize::MAX`, comes back as `Error::Call`.
 
 ## What's only tested
-- That the points which are dropped are those that matter least. Tracks that never come back to a place are compared with a plain model, and the rest have examples.
+- That the room in a link is put to use, and that the points which are dropped are those that matter least. Tracks that never come back to a place are compared with a plain model, and the rest have examples.
 - That a larger limit never gives a larger deviation, with no tolerance or at any one tolerance.
 - That a tolerance ever helps. Examples and drawn laps show recorded passes folding in either direction, whole or in part, and on both sides of a stop.
 - That retraced stretches make the code shorter, and that the latest 32 visits are searched for them. Folding is compared with a plain model too.
