@@ -1,6 +1,6 @@
 // Tests of `encode_recorded`, as its callers see it.
 
-import math { tau }
+import math { pi, tau }
 import random
 import ../src/helpers { distance_to_leg, float_error, is_length, path, recorded_tour }
 import ../src/route { Point, Route, Stop }
@@ -150,6 +150,28 @@ test "a hundred laps fold, even with a bad first fix and a stop that's off the p
   track[0].x += 14
   track[20_000].y += 14
   expect encode_recorded(track, [Stop { at: 20_000, name: "tap" }], 200, 15).deviation <= 15
+}
+
+// Laps of a three-leaf clover, which crosses itself in the middle.
+fn clover(size: Size, points_per_lap: F64) -> List<Point> {
+  List.filled_by(size, index => {
+    j = F64(index)
+    angle = pi * j / points_per_lap
+    radius = 500.0 * (3.0 * angle).sin()
+    Point {
+      x: rounded(radius * angle.cos() + 3.0 * (j * j).sin()),
+      y: rounded(radius * angle.sin() + 3.0 * (j * j).cos()),
+    }
+  })
+}
+
+test "a hundred laps of a clover fold at every tolerance from 10 to 20" {
+  set_time_limit(120s)
+  (size, points_per_lap, finish) =
+    each((33_131, 331.3, Point { x: 3, y: 2 }), (33_071, 330.7, Point { x: -3, y: 0 }))
+  track = clover(size, points_per_lap)
+  expect track.first() == Point { x: 0, y: 3 } and track.last() == finish
+  expect encode_recorded(track, [], 255, each(10..=20)).deviation <= 30
 }
 
 fn distance(a: Point, b: Point) -> F64 { distance_to_leg(a, b, b) }
