@@ -174,6 +174,68 @@ test "a hundred laps of a clover fold at every tolerance from 10 to 20" {
   expect encode_recorded(track, [], 255, each(10..=20)).deviation <= 30
 }
 
+type Shape = rose | tangle | corners
+
+// Draws a loop that's likely to cross itself, or to come near itself.
+fn drawn_loop(edit rng: random.Rng, shape: Shape) -> List<Point> {
+  match shape {
+    // Its three, four or five leaves meet in the middle.
+    :rose => {
+      (waves, turn) = [(3.0, pi), (2.0, tau), (5.0, pi)][rng.below(3)]
+      width = 300.0 + 200.0 * rng.float()
+      List.filled_by(200, i => {
+        angle = turn * F64(i) / 200.0
+        radius = width * (waves * angle).sin()
+        Point { x: rounded(radius * angle.cos()), y: rounded(radius * angle.sin()) }
+      })
+    }
+    :tangle => {
+      (across, up) = (drawn_wave(edit rng), drawn_wave(edit rng))
+      List.filled_by(across.size, i => Point { x: across[i], y: up[i] })
+    }
+    :corners => List.filled_by(9, _ => Point { x: rng.below(600), y: rng.below(600) })
+  }
+}
+
+// One period of a sum of four sine waves.
+fn drawn_wave(edit rng: random.Rng) -> List<Int> {
+  waves = List.filled_by(4, i => (F64(i + 1), 200.0 * rng.float(), tau * rng.float()))
+  List.filled_by(200, i => rounded(waves.sum(((cycles, height, shift)) => {
+    height * (cycles * tau * F64(i) / 200.0 + shift).sin()
+  })))
+}
+
+// Records laps through these corners, as README.md supposes for a tolerance of 15. There's a point
+// every 6 to 10, and each is up to 3 off in each coordinate.
+fn recorded_loop(edit rng: random.Rng, corners: [Point], laps: Size) -> List<Point> {
+  var track = List<Point>(), gone = 0.0
+  for leg in 0..laps * corners.size {
+    (from, to) = (corners[leg % corners.size], corners[(leg + 1) % corners.size])
+    length = distance(from, to)
+    while gone < length {
+      track.push(Point {
+        x: from.x + rounded(F64(to.x - from.x) * gone / length) + rng.below(7) - 3,
+        y: from.y + rounded(F64(to.y - from.y) * gone / length) + rng.below(7) - 3,
+      })
+
+      gone += 6.0 + 4.0 * rng.float()
+    }
+
+    gone -= length
+  }
+
+  track
+}
+
+// Not every recording folds, so the seeds are fixed. They're just the first 30.
+test "a hundred laps of a drawn loop fold, though it crosses itself" {
+  set_time_limit(120s)
+  var rng = random.new(each(0..30))
+  track = recorded_loop(edit rng, drawn_loop(edit rng, each(Shape.all)), 100)
+  stops = drawn_stops(edit rng, track, rng.below(2))
+  expect encode_recorded(track, stops, 255, 15).deviation <= 30
+}
+
 fn distance(a: Point, b: Point) -> F64 { distance_to_leg(a, b, b) }
 
 // A slow model of the ticket's rules. It tries every way for the route's points to stand for the
