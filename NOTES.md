@@ -25,7 +25,7 @@
 - The choice of points is greedy, so another choice of the same length may have a smaller deviation. But at one tolerance, a larger limit never gives a larger deviation. A larger tolerance needn't give a smaller one.
 - A stretch folds if it repeats earlier points exactly, in either direction, and the reference is shorter than its steps. Only the latest 32 visits to its first point are searched.
 - With a tolerance, each point of the route stands for one point of the track, in order. It's that point, or a stand-in: another of the track's points, no farther from it than the tolerance. Nothing is averaged or invented.
-- Stand-ins fold passes in either direction, over any number of laps or part of a hike, and on both sides of a stop. Passes recorded more sparsely than the tolerance needn't fold.
+- Stand-ins can fold passes in either direction, over many laps or part of a hike, on both sides of a stop, and where a path crosses itself. Not every recording folds: README.md gives the limits, under "Recorded hikes".
 - The answer with a tolerance is the one without, to the character, unless its deviation is smaller. At a tolerance of 0 it always is.
 - Names count toward the limit, and are never shortened. Any text is a name, even an empty one, and several stops may share a point.
 - A hike's length is the sum of the straight distances between neighbouring points of the track as given, on every pass. It's rounded once, at the end, to the nearest whole number, and within a hundredth of a half it may go either way.

@@ -54,8 +54,13 @@ A recording never repeats itself exactly, so `encode` can't fold it. `encode_rec
 
 **To choose a tolerance,** take the widest gap that you expect between two recordings of one path, and add half the distance between a recording's points. For example, 15 suits a grid of metres, a signal that's good to 5, and a point every 10.
 - Passes are matched point to point, so those recorded more sparsely than the tolerance needn't fold.
-- Keep it well under the width of a lap, and under the gap between paths that really differ, such as switchbacks or a river's two banks. Those may be merged, and with many laps they may spoil the fold.
+- Keep it well under the width of a lap, and under the gap between paths that run side by side, such as switchbacks or a river's two banks. Those may be merged, and with many laps they may spoil the fold.
+- Paths that cross or touch have no gap, so don't lower the tolerance for them.
 - A larger tolerance needn't give a smaller deviation. But none gives a larger one than `encode` does, and with room to spare you'll often get `encode`'s answer.
+
+**Not every recording folds.** Where a path crosses or nears itself, a few laps may still get other points than the rest. Each of those costs characters, so with many laps the route can stray by hundreds. We drew loops that cross themselves, recorded them as in the example above, and encoded them in 255 characters with a tolerance of 15. None of 900 strayed by over 30 at 20 laps, 4 of 2,400 did at 100 laps, and 7 of 300 at 1,000.
+
+So **if laps come back with a deviation of over twice the tolerance,** encode them again with a few other tolerances, such as 12, 20 and 25 in place of 15, and keep the answer with the least deviation. That mended all of those. If it doesn't, raise the limit or send fewer laps.
 
 ## What's proved
 Of both ways to encode, for every track, list of stops, limit and tolerance:
@@ -94,7 +99,7 @@ Of `decode`, whatever the text:
 ## What's only tested
 - That the room in a link is put to use, and that the points which are dropped are those that matter least. Tracks that never come back to a place are compared with a plain model, and the rest have examples.
 - That a larger limit never gives a larger deviation, with no tolerance or at any one tolerance.
-- That a tolerance ever helps. Examples and drawn laps show recorded passes folding in either direction, whole or in part, and on both sides of a stop.
+- That a tolerance ever helps. Examples and drawn laps show recorded passes folding in either direction, whole or in part, on both sides of a stop, and over a hundred laps of a path that crosses itself.
 - That retraced stretches make the code shorter, and that the latest 32 visits are searched for them. Folding is compared with a plain model too.
 - The exact characters of the format, so that codes which were already sent keep their meaning.
 - That a length under 900,000 adds four characters at most, and that a link with no room for its length has only the start, the finish and the stops.
@@ -104,4 +109,4 @@ Of `decode`, whatever the text:
 ## Speed
 With a limit of 2,000 characters, a hike of 5,000 points took 5 ms to encode, and one of a million took half a second. At worst the time grows with the points times the limit: a million points took 4 to 11 s where they jittered in one spot, looped from one place, or made even switchbacks or one long diagonal. So bound the size of the tracks that you accept. Measuring the length takes about 40 ms for a million points.
 
-`encode_recorded` calls `encode` first, so it's never faster. With the same limit and a tolerance of 15, a recorded hike of 5,000 points took under 10 ms. One of a million took 0.6 s out and back, and 1 to 5 s in laps, where short laps are the slowest. The slower shapes are those above, and a zigzag that keeps widening: a million points took 8 s in even switchbacks, 13 s in that zigzag or jittering in one spot, and 18 s along one diagonal.
+`encode_recorded` calls `encode` first, so it's never faster. With the same limit and a tolerance of 15, a recorded hike of 5,000 points took under 10 ms. One of a million took 0.7 s out and back, and 3 to 7 s in laps, where short laps are the slowest. The slower shapes are those above, and a zigzag that keeps widening: a million points took 8 s in even switchbacks, 11 to 14 s in that zigzag or along one diagonal, and up to 25 s jittering in one spot.

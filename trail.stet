@@ -7,7 +7,7 @@ import ./src/geometry {
   is_near, is_near_spot, least_reach_covers, legs_are_near,
 }
 import ./src/length { is_length_of, length_of }
-import ./src/ranking { Ranking, most_places, rank, rank_passes }
+import ./src/ranking { Merging, Ranking, has_stand_ins, most_places, rank, rank_passes }
 import ./src/route {
   Point, Route, Stop, are_in_order, are_rising, is_first_misplaced, misplaced_stop, stops_size,
 }
@@ -232,13 +232,13 @@ export fn encode_recorded(track: [Point], stops: [Stop], limit: Size, tolerance:
 
   if tolerance == 0 or plain.deviation == 0 { return plain }
 
+  // Each way of merging folds some recordings that the other doesn't. Both are tried even if the
+  // first does well, or a larger limit could skip the better one, and give a larger deviation.
   length = length_of(track)
-  (ranking, moved) = rank_passes(track, stops, limit, tolerance)
-  kept = best_cut(moved, stops, length, kept_indexes(track, stops, []), limit, ranking)
-  merged = Encoded {
-    code: code_through(moved, stops, kept, length),
-    deviation: deviation_from(kept.map(at => moved[at]), track, kept),
-  }
+  by_pass = draft_with_stand_ins(track, stops, length, :by_pass, limit, tolerance)
+  by_leg = draft_with_stand_ins(track, stops, length, :by_leg, limit, tolerance)
+  Draft { moved, kept, reach } = if by_leg.reach < by_pass.reach { by_leg } else { by_pass }
+  merged = Encoded { code: code_through(moved, stops, kept, length), deviation: reach }
 
   // These are the route and the indexes that the claims speak of.
   spec route = route_through(moved, stops, kept, length)
@@ -298,6 +298,38 @@ fn most_that_fit(
   by_visit =
     best_cut(track, stops, length, required, limit, rank(track, stops, :by_visit, max_groups))
   if deviation(track, by_visit) < deviation(track, by_place) { by_visit } else { by_place }
+}
+
+// A route with stand-ins, before it's written.
+type Draft {
+  // The track, with some points moved to their stand-ins.
+  moved: List<Point>,
+  // The indexes of the route's points.
+  kept: List<Size>,
+  // The route's deviation.
+  reach: Size,
+}
+
+// Merges a track's passes, and keeps as many points as fit beside the length.
+fn draft_with_stand_ins(
+  track: [Point],
+  stops: [Stop],
+  length: Size?,
+  merging: Merging,
+  limit: Size,
+  tolerance: Size,
+) -> Draft {
+  proved require track.size > 0, are_in_order(stops, track.size)
+  claim never panics
+  claim terminates
+  claim has_stand_ins(result.moved, track, tolerance) and keeps_required(track, stops, result.kept)
+  claim every at in kept_indexes(track, stops, []) { result.moved[at] == track[at] }
+  claim is_least_cover(result.reach, result.kept.map(at => result.moved[at]), track, result.kept)
+
+  (ranking, moved) = rank_passes(track, stops, merging, limit, tolerance)
+  kept = best_cut(moved, stops, length, kept_indexes(track, stops, []), limit, ranking)
+  reach = deviation_from(kept.map(at => moved[at]), track, kept)
+  Draft { moved, kept, reach }
 }
 
 // Returns the required points, and as many of the highest ranked as fit beside the length.

@@ -12,6 +12,11 @@ pub data Pass {
   nearest: Size,
 }
 
+// Whether each pass is a stretch of a track of that size, and holds its nearest point.
+pub spec fn are_inside(passes: [Pass], track_size: Int) -> Bool {
+  every pass in passes { pass.from <= pass.nearest < pass.to <= track_size }
+}
+
 // The corners of an upright rectangle.
 pub type Bounds { low: Point, high: Point }
 
@@ -44,7 +49,7 @@ fn Bounds.nearest_to(self, place: Point) -> Point {
 // Returns the stretches of a track that stay within twice `reach` of a place. The margin keeps a
 // signal that wavers in and out of reach from counting as several passes.
 pub fn passes_by(track: [Point], blocks: [Bounds], place: Point, reach: Size) -> List<Pass> {
-  claim every pass in result { pass.from <= pass.nearest < pass.to <= track.size }
+  claim are_inside(result, track.size)
 
   var passes = List<Pass>()
   for block, bounds in blocks {
@@ -66,13 +71,13 @@ pub fn passes_by(track: [Point], blocks: [Bounds], place: Point, reach: Size) ->
 }
 
 // Returns the index of a point within `reach` of the one at `at`, as near as can be to the middle
-// of the passes there. A bend's farthest point is on its outermost lap, which would make a poor
+// of these passes by it. A bend's farthest point is on its outermost lap, which would make a poor
 // stand-in for the innermost.
-pub fn middle_pass(track: [Point], blocks: [Bounds], at: Size, reach: Size) -> Size {
-  proved require at < track.size
+pub fn middle_pass(track: [Point], passes: [Pass], at: Size, reach: Size) -> Size {
+  proved require at < track.size, are_inside(passes, track.size)
   claim result < track.size
 
-  nearest = [at] + passes_by(track, blocks, track[at], reach).map(pass => pass.nearest)
+  nearest = [at] + passes.map(pass => pass.nearest)
   Bounds { low, high } = bounds_of(nearest.map(i => track[i]))
   middle = Point { x: (low.x + high.x) / 2, y: (low.y + high.y) / 2 }
 

@@ -41,6 +41,6 @@ test "skipping blocks misses no point of a pass" (seed: u64, reach: u8) {
 
 test "the middle lap stands for the others, if it's within reach" {
   laps = path([(0, 0), (99, 0), (0, 9), (99, 0), (0, 4), (99, 0), (0, 1)])
-  expect middle_pass(laps, block_bounds(laps), 2, 5) == 4
-  expect middle_pass(laps, block_bounds(laps), 2, 4) == 2
+  (reach, middle) = each((5, 4), (4, 2))
+  expect middle_pass(laps, passes_by(laps, block_bounds(laps), laps[2], reach), 2, reach) == middle
 }

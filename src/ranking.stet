@@ -5,7 +5,7 @@
 
 import ./codec
 import ./geometry { Farthest, Square, are_near, farthest, is_within, square_between, worst_square }
-import ./passes { Pass, block_bounds, middle_pass, passes_by }
+import ./passes { Bounds, Pass, are_inside, block_bounds, middle_pass, passes_by }
 import ./route { Point, Stop, are_in_order }
 import ./thinning { kept_indexes, route_through }
 import ./visits { are_rings, previous_visits }
@@ -16,6 +16,18 @@ pub type Grouping =
   | by_place
   // Each point of the track is ranked alone.
   | by_visit
+
+// Which of the passes by a stand-in are moved to it.
+pub type Merging =
+  // Each that comes within reach. Near a crossing, that may be just some laps of the other path.
+  // Those laps then differ from the rest, and don't fold.
+  | by_pass
+  // Those on the leg that's being split, on every lap. The laps of any other leg are moved only if
+  // they all come within reach, so they stay alike.
+  | by_leg
+
+// A walk to the start may have larger bends than the laps, and so take the first groups.
+const groups_to_find_laps = 32
 
 pub data Ranking {
   // Indexes into the track, with the most important first.
@@ -81,6 +93,7 @@ pub fn rank(track: [Point], stops: [Stop], grouping: Grouping, max_groups: Size)
 pub fn rank_passes(
   track: [Point],
   stops: [Stop],
+  merging: Merging,
   limit: Size,
   tolerance: Size,
 ) -> (Ranking, List<Point>) {
@@ -131,11 +144,23 @@ pub fn rank_passes(
 
     // With many laps, a group can cost a search of the whole track and many characters. The code is
     // measured at the same times whatever the limit, so a larger one never ends the ranking sooner.
-    if groups.is_power_of_two() and merger.code_size(stops) > limit { break }
+    if groups.is_power_of_two() {
+      size = merger.code_size(stops)
+      if size > limit { break }
+
+      // Merging by leg is for many laps, which fold to under half a character a point. Without them
+      // its groups are small, and it would search the track far more often than merging by pass.
+      has_laps = 2 * size <= merger.order.size
+      if merging is :by_leg and groups >= groups_to_find_laps and not has_laps { break }
+    }
 
     reach = reach_for(tolerance, square)
-    stand_in = middle_pass(track, blocks, at, reach)
-    merger.merge(track, passes_by(track, blocks, track[stand_in], reach), stand_in, reach)
+    (stand_in, passes) = match merging {
+      :by_pass => group_by_pass(track, blocks, at, reach)
+      :by_leg => merger.group_by_leg(track, blocks, worst, reach)
+    }
+
+    merger.merge(track, passes, stand_in, reach)
 
     // The merge may have passed over this leg, which would then stay the worst for good.
     if not merger.sketch.is_kept[worst.from + 1..worst.to].has(true) { merger.keep([at]) }
@@ -155,6 +180,15 @@ pub fn most_places(limit: Size) -> Size { limit / 2 }
 
 // How far a point may be moved. To move one farther than the route strays would make it worse.
 fn reach_for(tolerance: Size, worst: Square) -> Size { min(tolerance, worst.isqrt()) }
+
+// Returns the index of a stand-in for the point at `at`, and the passes that may be moved to it.
+fn group_by_pass(track: [Point], blocks: [Bounds], at: Size, reach: Size) -> (Size, List<Pass>) {
+  proved require at < track.size
+  claim result.0 < track.size and are_inside(result.1, track.size)
+
+  stand_in = middle_pass(track, passes_by(track, blocks, track[at], reach), at, reach)
+  (stand_in, passes_by(track, blocks, track[stand_in], reach))
+}
 
 // A route so far, in which passes share their points.
 type Merger {
@@ -178,11 +212,79 @@ spec fn Merger.pins(self, track: [Point], indexes: [Size]) -> Bool {
   }
 }
 
+// Returns the index of a stand-in for a leg's farthest point, and the passes that may be moved to
+// it. It's chosen from that leg's laps, since another path would draw it off to one side.
+fn Merger.group_by_leg(
+  self,
+  track: [Point],
+  blocks: [Bounds],
+  leg: Leg,
+  reach: Size,
+) -> (Size, List<Pass>) {
+  proved require leg.from <= leg.farthest.at <= leg.to < track.size
+  proved require track.size == @moved.size == @sketch.is_kept.size
+  claim result.0 < track.size and are_inside(result.1, track.size)
+
+  at = leg.farthest.at
+  own = @ends(leg.from, leg.to)
+  laps = @passes_on(passes_by(track, blocks, track[at], reach), ends => ends == own)
+  stand_in = middle_pass(track, laps, at, reach)
+
+  place = track[stand_in]
+  near = passes_by(track, blocks, place, reach)
+  missed = near.filter(pass => not is_within(track[pass.nearest], place, reach))
+  uneven = Set.of(@legs_of(missed))
+  (stand_in, @passes_on(near, ends => ends == own or not uneven.has(ends)))
+}
+
+// Returns the passes whose nearest point has been replaced by one of the wanted legs.
+fn Merger.passes_on(self, passes: [Pass], is_wanted: pure fn(Ends) -> Bool) -> List<Pass> {
+  proved require are_inside(passes, @moved.size), @moved.size == @sketch.is_kept.size
+  claim are_inside(result, @moved.size)
+
+  var wanted = List<Pass>()
+  for i, ends in @legs_of(passes) {
+    if is_wanted(ends) { wanted.push(passes[i]) }
+  }
+
+  wanted
+}
+
+// The leg that has replaced each pass's nearest point. The passes are in the track's order.
+fn Merger.legs_of(self, passes: [Pass]) -> List<Ends> {
+  proved require are_inside(passes, @moved.size), @moved.size == @sketch.is_kept.size
+  claim result.size == passes.size
+
+  var legs = List<Ends>(), from: Size = 0, to: Size = 0
+  for pass in passes {
+    // One leg may hold every lap, so its ends are only searched for once.
+    at = pass.nearest
+    if at >= to {
+      from = @sketch.is_kept[..at].find_last_where(kept => kept) else at
+      to = at + (@sketch.is_kept[at..].find(true) else 0)
+    }
+
+    legs.push(@ends(from, to))
+  }
+
+  legs
+}
+
+// Where a leg's ends are. They're sorted, so they're the same on every lap and on the way back.
+type Ends = (Point, Point)
+
+fn Merger.ends(self, from: Size, to: Size) -> Ends {
+  proved require from < @moved.size, to < @moved.size
+
+  (a, b) = (@moved[from], @moved[to])
+  if (a.x, a.y) <= (b.x, b.y) { (a, b) } else { (b, a) }
+}
+
 // Keeps the nearest point of each pass, moved to the track's point at `stand_in`. It leaves out a
 // pass that doesn't come within reach, or that already has a point there.
 fn Merger.merge(edit self, track: [Point], passes: [Pass], stand_in: Size, reach: Size) {
   proved require stand_in < track.size, track.size == @moved.size == @sketch.is_kept.size
-  proved require every pass in passes { pass.from <= pass.nearest < pass.to <= track.size }
+  proved require are_inside(passes, track.size)
   claim @moved.size == track.size == @sketch.is_kept.size and @order.size >= (old @order).size
   claim every at in @order { (old @order).has(at) or at < track.size }
   claim every at in 0..track.size {

@@ -236,6 +236,26 @@ test "a hundred laps of a drawn loop fold, though it crosses itself" {
   expect encode_recorded(track, stops, 255, 15).deviation <= 30
 }
 
+// Merging by leg alone leaves these at over 30.
+test "laps that only fold by pass still fold" {
+  (seed, shape): (u64, Shape) = each((410, :tangle), (496, :rose), (686, :corners))
+  var rng = random.new(seed)
+  track = recorded_loop(edit rng, drawn_loop(edit rng, shape), 100)
+  expect encode_recorded(track, [], 255, 15).deviation <= 30
+}
+
+test "more room never gives a worse route for laps that cross themselves" {
+  set_time_limit(120s)
+  var rng = random.new(each(0..20))
+  track = recorded_loop(edit rng, drawn_loop(edit rng, each(Shape.all)), 6)
+  var least = Int.max_value()
+  for limit in 20..200 by 12 {
+    encoded = encode_recorded(track, [], limit, 15)
+    expect encoded.deviation <= least
+    least = encoded.deviation
+  }
+}
+
 fn distance(a: Point, b: Point) -> F64 { distance_to_leg(a, b, b) }
 
 // A slow model of the ticket's rules. It tries every way for the route's points to stand for the

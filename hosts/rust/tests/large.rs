@@ -1,4 +1,5 @@
 //! Tries the built library on tracks of a real size and beyond, and on hostile codes.
+use std::f64::consts::PI;
 use std::time::{Duration, Instant};
 use stet_trail::stet::{Error, Limits};
 use stet_trail::{decode, encode, encode_recorded, DecodeError, Encoded, Point, Stop};
@@ -199,6 +200,19 @@ fn running_track(size: usize) -> Vec<Point> {
     (0..size).map(point).collect()
 }
 
+/// Laps of a three-leaf clover, which crosses itself in the middle, with about 331 points in each.
+fn clover(size: usize) -> Vec<Point> {
+    let point = |i| {
+        let angle = PI * i as f64 / 331.3;
+        let radius = 500.0 * (3.0 * angle).sin();
+        Point {
+            x: (radius * angle.cos()) as i64,
+            y: (radius * angle.sin()) as i64,
+        }
+    };
+    (0..size).map(point).collect()
+}
+
 /// Records a track, and returns its deviation at 2,000 characters without and with a tolerance.
 fn record_and_check(name: &str, planned: &[Point], time_allowed: Duration) -> (usize, usize) {
     let track = recorded(planned);
@@ -226,6 +240,9 @@ fn a_million_recorded_points_fold_in_under_15_seconds() {
 
     let (without, with) = record_and_check("recorded laps", &running_track(MILLION), time_allowed);
     assert!(with <= 15 && without > 15);
+
+    let (without, with) = record_and_check("recorded clover", &clover(MILLION), time_allowed);
+    assert!(with <= 30 && without > 30);
 }
 
 #[test]
