@@ -45,16 +45,25 @@ test "a track that only just fits keeps a point that's in line" {
   expect decode(encode(line, [], 9).code, 3).points == [line[0], line[2]]
 }
 
+const shuttle = path([(0, 0), (900, 0), (0, 0), (900, 0), (0, 0), (900, 0)])
+const huts = [Stop { at: 2, name: "hut" }, Stop { at: 3, name: "hut" }]
+
 test "a track that folds shorter than its required points is still refused if those won't fit" {
-  laps = path([(0, 0), (900, 0), (0, 0), (900, 0), (0, 0), (900, 0)])
-  huts = [Stop { at: 2, name: "hut" }, Stop { at: 3, name: "hut" }]
-  expect codec.write(Route { points: laps, stops: huts }).size == 22
-  expect encode(laps, huts, 22) fails :too_long(23)
+  expect codec.write(Route { points: shuttle, stops: huts }).size == 22
+  expect encode(shuttle, huts, 22) fails :too_long(23)
 
   // With the length, the required points would take 26, but the whole track takes one less.
-  code = encode(laps, huts, 25).code
+  code = encode(shuttle, huts, 25).code
   expect code.size == 25
-  expect decode(code, 6) == Route { points: laps, stops: huts, length: 4_500 }
+  expect decode(code, 6) == Route { points: shuttle, stops: huts, length: 4_500 }
+}
+
+test "such a track is kept whole, even with no room for its length" {
+  (limit, length): (Size, Size?) = each((23, none), (24, none), (25, 4_500))
+  encoded = encode(shuttle, huts, limit)
+  expect decode(encoded.code, 6) == Route { points: shuttle, stops: huts, length }
+  expect encoded.deviation == 0
+  expect encode_recorded(shuttle, huts, limit, 15) == encoded
 }
 
 test "a code with the way back folded, worked by hand" {
@@ -150,6 +159,15 @@ test "a hike whose required points leave no room for its length is sent without 
   expect decode(encode(track, [], each(9, 10, 11)).code, 3) == ends
   expect decode(encode(track, [], each(12, 13)).code, 3) == Route { ..ends, length: 2_009 }
   expect decode(encode(track, [], 14).code, 3) == Route { points: track, stops: [], length: 2_009 }
+}
+
+test "a track that takes more than its required points gives way to the length, though it fits" {
+  track = path([(0, 0), (5, 9), (2_000, 0)])
+  ends = Route { points: [track[0], track[2]], stops: [] }
+  expect encode(track, [], 11) == Encoded { code: "bccaDEdaa", deviation: 9 }
+  expect decode("bccaDEdaa", 3) == ends
+  expect decode(encode(track, [], 12).code, 3) == Route { ..ends, length: 2_005 }
+  expect decode(encode(track, [], 14).code, 3) == Route { points: track, stops: [], length: 2_005 }
 }
 
 test "a stop outlasts a point that matters more to the shape" {
