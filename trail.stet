@@ -91,6 +91,17 @@ export fn encode(track: [Point], stops: [Stop], limit: Size) -> Encoded fails En
     if codec.write(whole).size <= limit { result.deviation == 0 }
   }
 
+  // **So is one that takes no more than its required points do, with its length if there's room.**
+  claim if succeeds {
+    whole = Route { points: track, stops }
+    required = kept_indexes(track, stops, [])
+    if codec.write(whole).size <= code_through(track, stops, required, none).size {
+      measured = Route { ..whole, length: length_of(track) }
+      expected = if codec.write(measured).size <= limit { measured } else { whole }
+      decode(result.code, track.size) == expected and result.deviation == 0
+    }
+  }
+
   // **A code that was cut anywhere is refused.**
   claim if succeeds {
     every cut: Str, max_points: Size {
@@ -206,6 +217,17 @@ export fn encode_recorded(track: [Point], stops: [Stop], limit: Size, tolerance:
   claim if succeeds {
     whole = Route { points: track, stops, length: length_of(track) }
     if codec.write(whole).size <= limit { decode(result.code, track.size) == whole }
+  }
+
+  // **So is one that takes no more than its required points do, with its length if there's room.**
+  claim if succeeds {
+    whole = Route { points: track, stops }
+    required = kept_indexes(track, stops, [])
+    if codec.write(whole).size <= code_through(track, stops, required, none).size {
+      measured = Route { ..whole, length: length_of(track) }
+      expected = if codec.write(measured).size <= limit { measured } else { whole }
+      decode(result.code, track.size) == expected and result.deviation == 0
+    }
   }
 
   // **A code that was cut anywhere is refused.**

@@ -1,7 +1,7 @@
 import random
 import ./src/digits
 import ./src/geometry { farthest }
-import ./src/helpers { Place, distance_to_leg, float_error, is_length, path, tour }
+import ./src/helpers { Place, distance_to_leg, float_error, is_length, path, recorded_tour, tour }
 
 const walk = path([(0, 0), (10, 0), (10, 5)])
 const lake = [Stop { at: 1, name: "lake" }]
@@ -222,15 +222,21 @@ test "a stop on the way back is decoded on the way back" {
   expect route.stops == [Stop { at: 5, name: "top" }]
 }
 
+// The required points alone, as a track of their own.
+fn required_route(track: [Point], stops: [Stop]) -> Route {
+  required = Set.of([0] + stops.map(stop => stop.at) + [track.size - 1]).keys()
+  Route {
+    points: required.map(at => track[at]),
+    stops: stops.map(stop => Stop { ..stop, at: required.count(at => at < stop.at) }),
+  }
+}
+
 // Checks a hike against the spec's words, knowing nothing of how the points are chosen.
 fn expect_promises(track: [Point], stop_picks: [u8], limit: Size) {
   indexes = stop_picks.first_items(3).map(pick => Int(pick) % track.size).sorted()
   stops = indexes.map(at => Stop { at, name: "{at}" })
 
-  // The required points alone, as a track of their own.
-  required = Set.of([0] + indexes + [track.size - 1]).keys()
-  bare_stops = stops.map(stop => Stop { ..stop, at: required.count(at => at < stop.at) })
-  bare = Route { points: required.map(at => track[at]), stops: bare_stops }
+  bare = required_route(track, stops)
   needed = codec.write(bare).size
   if needed > limit {
     expect encode(track, stops, limit) fails :too_long(size) and size == needed
@@ -247,7 +253,8 @@ fn expect_promises(track: [Point], stop_picks: [u8], limit: Size) {
   Route { points, stops: decoded_stops, length } = decode(encoded.code, track.size)
   if length is none {
     expect codec.write(Route { ..bare, length: length_of(track) }).size > limit
-    expect points == bare.points
+    is_short = codec.write(Route { points: track, stops }).size <= needed
+    expect points == (if is_short { track } else { bare.points })
   } else {
     expect is_length(length, track)
   }
@@ -349,6 +356,33 @@ test "more room never gives a worse route" (seed: u64, stop_count: StopCount) {
       encoded = encode(track, stops, limit) catch :too_long(_) { continue }
       expect encoded.deviation <= least
       least = encoded.deviation
+    }
+  }
+}
+
+// Laps fold, but their stops alone may not. So many of these tracks are shorter than their stops.
+test "more room never takes the length away, and a short track is always whole" (seed: u64) {
+  set_time_limit(120s)
+  var rng = random.new(seed)
+  lap = recorded_tour(edit rng, 2 + rng.below(2), 8)
+  track = List.filled_by(6 + rng.below(6), at => lap[at % lap.size])
+  indexes = List.filled_by(2 + rng.below(3), _ => rng.below(track.size)).sorted()
+  stops = indexes.map(at => Stop { at, name: "" })
+  whole = Route { points: track, stops }
+  needed = codec.write(required_route(track, stops)).size
+  tolerance = each(0, 15)
+
+  var least = Int.max_value(), had_length = false
+  for limit in needed..needed + 30 {
+    encoded = encode_recorded(track, stops, limit, tolerance)
+    route = decode(encoded.code, track.size)
+    expect encoded.deviation <= least
+    expect route.length is not none or not had_length
+    (least, had_length) = (encoded.deviation, route.length is not none)
+
+    if codec.write(whole).size <= needed {
+      expect route.points == track and encoded.deviation == 0
+      expect had_length == (codec.write(Route { ..whole, length: length_of(track) }).size <= limit)
     }
   }
 }
