@@ -24,7 +24,7 @@ fn main() -> Result<(), Box<dyn std::error::Error>> {
 ```
 - **Points** are on a flat grid, with whole coordinates up to a billion either way. You choose the projection and the unit, such as UTM metres. The deviation is in that unit, rounded up.
 - **A stop** names a point of the track by its index. Give stops in the track's order.
-- **`encode`** fails with `EmptyTrack`, `MisplacedStop` or `TooLong { needed }`. The limit is on the code, so subtract the rest of your link. `TooLong` goes by the start, finish and stops alone, without the hike's length, even in the rare case that the whole track folds into a shorter code than they do.
+- **`encode`** fails with `EmptyTrack`, `MisplacedStop` or `TooLong { needed }`. The limit is on the code, so subtract the rest of your link. `TooLong` goes by the start, finish and stops alone, without the hike's length, even where the whole track folds into a shorter code than they do. A track that takes no more than they do is kept whole at every limit that accepts it.
 - **`decode`** takes the most points that you'll accept, since a few characters can hold millions of laps. Pass the size of the longest track that you'd encode. Escape a stop's name before you show it.
 
 hosts/rust is a small caller. Once the crate is built:
@@ -44,7 +44,7 @@ Show `route.length`, since the decoded points may measure much less than the hik
 
 It's `None`, which isn't the same as 0, only in these cases:
 - The link was made before codes had a length. It opens as it always did.
-- The start, the finish and the stops fit the limit, but leave no room for the length. The link then has just those points. For a length under 900,000, a limit of `needed` plus four always has room.
+- The start, the finish and the stops fit the limit, but leave no room for the length. The link then has just those points. But if the whole track takes no more than they do, the link has all of it, and lacks a length only if there's no room beside that. For a length under 900,000, a limit of `needed` plus four always has room.
 - The length is over 2^56, which takes more than 25 million points, even from corner to corner of the grid.
 
 A decoder from before codes had a length refuses one that has it, as `UnknownVersion`.
@@ -72,6 +72,7 @@ Of both ways to encode, for every track, list of stops, limit and tolerance:
 - An empty track is refused, and so is one with a stop that's off it or out of order. The error names the first such stop.
 - Any other track is refused exactly when the code for just its start, finish and stops is over the limit. That code leaves out the hike's length, and `needed` is how many characters it takes.
 - A track that isn't refused comes back whole, with nothing moved, if all of it fits the limit along with the hike's length.
+- So does one whose code is no longer than that of its start, finish and stops, leaving the length out of both. Its deviation is 0, and it has its length exactly when that fits beside the whole track.
 
 Of the route's other points:
 - With `encode`, they're the track's own points, in the track's order.
@@ -98,11 +99,11 @@ Of `decode`, whatever the text:
 
 ## What's only tested
 - That the room in a link is put to use, and that the points which are dropped are those that matter least. Tracks that never come back to a place are compared with a plain model, and the rest have examples.
-- That a larger limit never gives a larger deviation, with no tolerance or at any one tolerance.
+- That a larger limit never gives a larger deviation or takes a length away, with no tolerance or at any one tolerance.
 - That a tolerance ever helps. Examples and drawn laps show recorded passes folding in either direction, whole or in part, on both sides of a stop, and over a hundred laps of a path that crosses itself.
 - That retraced stretches make the code shorter, and that the latest 32 visits are searched for them. Folding is compared with a plain model too.
 - The exact characters of the format, so that codes which were already sent keep their meaning.
-- That a length under 900,000 adds four characters at most, and that a link with no room for its length has only the start, the finish and the stops.
+- That a length under 900,000 adds four characters at most, and that a link with no room for its length has only the start, the finish and the stops, unless the whole track takes no more.
 - That `decode` takes at most 224 bytes for each byte of the code, plus 64 times `max_points`, plus 25 KB. That's under 7 MB for 2,000 characters and 100,000 points. The route that Rust gets is a copy on top of that.
 - The Rust caller.
 

@@ -26,7 +26,8 @@ pub data Encoded {
 
 // Encodes a track, its stops and its length in at most `limit` characters. If the whole track won't
 // fit, the points that matter least to its shape are dropped, but never the start, the finish or a
-// stop. The length is left out only if those leave no room for it.
+// stop. The length is left out only if those leave no room for it. A track that takes no more room
+// than they do is always kept whole.
 export fn encode(track: [Point], stops: [Stop], limit: Size) -> Encoded fails EncodeError {
   // **Every call returns or is refused.**
   claim never panics
@@ -91,14 +92,13 @@ export fn encode(track: [Point], stops: [Stop], limit: Size) -> Encoded fails En
     if codec.write(whole).size <= limit { result.deviation == 0 }
   }
 
-  // **So is one that takes no more than its required points do, with its length if there's room.**
+  // **So is one that takes no more than its required points do, though its length may not fit.**
   claim if succeeds {
     whole = Route { points: track, stops }
-    required = kept_indexes(track, stops, [])
-    if codec.write(whole).size <= code_through(track, stops, required, none).size {
-      measured = Route { ..whole, length: length_of(track) }
-      expected = if codec.write(measured).size <= limit { measured } else { whole }
-      decode(result.code, track.size) == expected and result.deviation == 0
+    needed = code_through(track, stops, kept_indexes(track, stops, []), none).size
+    if codec.write(whole) returns code and code.size <= needed {
+      has_room = codec.write(Route { ..whole, length: length_of(track) }).size <= limit
+      result.deviation == 0 and (has_room or decode(result.code, track.size) == whole)
     }
   }
 
@@ -131,11 +131,14 @@ export fn encode(track: [Point], stops: [Stop], limit: Size) -> Encoded fails En
   length = length_of(track)
   kept = most_that_fit(track, stops, length, required, limit)
   code = code_through(track, stops, kept, length)
+  proof codec.length_adds_its_size(route_through(track, stops, required), length)
+  proof codec.length_adds_its_size(route_through(track, stops, kept), length)
+  proof codec.length_adds_its_size(Route { points: track, stops }, length)
 
-  // If that's too long, only the required points were kept. They fit alone, so the hike can't be
-  // refused, and it's the length that has to go.
+  // If that's too long, the points take no more than the required ones. Those fit alone, so the
+  // hike can't be refused, and it's the length that has to go.
   encoded = Encoded {
-    code: if code.size <= limit { code } else { bare },
+    code: if code.size <= limit { code } else { code_through(track, stops, kept, none) },
     deviation: deviation(track, kept),
   }
 
@@ -219,14 +222,13 @@ export fn encode_recorded(track: [Point], stops: [Stop], limit: Size, tolerance:
     if codec.write(whole).size <= limit { decode(result.code, track.size) == whole }
   }
 
-  // **So is one that takes no more than its required points do, with its length if there's room.**
+  // **So is one that takes no more than its required points do, though its length may not fit.**
   claim if succeeds {
     whole = Route { points: track, stops }
-    required = kept_indexes(track, stops, [])
-    if codec.write(whole).size <= code_through(track, stops, required, none).size {
-      measured = Route { ..whole, length: length_of(track) }
-      expected = if codec.write(measured).size <= limit { measured } else { whole }
-      decode(result.code, track.size) == expected and result.deviation == 0
+    needed = code_through(track, stops, kept_indexes(track, stops, []), none).size
+    if codec.write(whole) returns code and code.size <= needed {
+      has_room = codec.write(Route { ..whole, length: length_of(track) }).size <= limit
+      result.deviation == 0 and (has_room or decode(result.code, track.size) == whole)
     }
   }
 
@@ -291,8 +293,8 @@ export fn decode(code: Str, max_points: Size) -> Route fails DecodeError {
   codec.read(code, max_points)
 }
 
-// Returns the indexes of the points to keep. They fit beside the length, or else they're just the
-// required ones.
+// Returns the indexes of the points to keep. They fit beside the length, or else they take no more
+// room than the required ones.
 fn most_that_fit(
   track: [Point],
   stops: [Stop],
@@ -302,15 +304,23 @@ fn most_that_fit(
 ) -> List<Size> {
   proved require are_in_order(stops, track.size), keeps_required(track, stops, required)
   claim keeps_required(track, stops, result)
-  claim result == required or code_through(track, stops, result, length).size <= limit
-  claim if codec.write(Route { points: track, stops, length }).size <= limit {
+
+  spec most = max(limit, code_through(track, stops, required, length).size)
+  claim code_through(track, stops, result, length).size <= most
+  claim codec.write(Route { points: track, stops, length }) returns _
+  claim code_through(track, stops, required, length) returns _
+  claim if codec.write(Route { points: track, stops, length }).size <= most {
     route_through(track, stops, result, length) == Route { points: track, stops, length }
+      and route_through(track, stops, result, none) == Route { points: track, stops }
       and every i, at in result { at == i }
   }
 
   all: List<Size> = List.filled_by(track.size, at => at)
   prove every stop in stops { all[stop.at] == stop.at }
-  if code_through(track, stops, all, length).size <= limit { return all }
+
+  // A length adds as much to any route, so it doesn't change which of two is shorter.
+  room = max(limit, code_through(track, stops, required, length).size)
+  if code_through(track, stops, all, length).size <= room { return all }
 
   // Keeping every visit to a place lets retraced stretches fold. But where a hiker has milled
   // about, those visits can crowd out the rest of the hike, so the other way is tried too.

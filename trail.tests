@@ -294,7 +294,9 @@ test "so does one that crosses itself" (places: List<Place>, picks: List<u8>, li
 // No points stay if the start and the finish won't fit. All the others give way to the length.
 fn plain_thinning(track: [Point], limit: Size) -> List<Point> {
   ends: List<Point> = [track[0], track[track.size - 1]]
-  if codec.write(Route { points: ends, stops: [] }).size > limit { return [] }
+  needed = codec.write(Route { points: ends, stops: [] }).size
+  if needed > limit { return [] }
+  if codec.write(Route { points: track, stops: [] }).size <= needed { return track }
 
   length = length_of(track)
   if codec.write(Route { points: track, stops: [], length }).size <= limit { return track }

@@ -23,6 +23,18 @@ pub fn write(route: Route) -> Text {
   digits.write(layout.write(outline))
 }
 
+// How many characters a length adds to a code.
+pub spec fn length_size(length: Size?) -> Int {
+  digits.total_width(layout.head_layout(length)) - digits.total_width(layout.head_layout(none))
+}
+
+// A length adds as many characters to one route as to another.
+pub proof fn length_adds_its_size(route: Route, length: Size?) {
+  require route.is_sound()
+  claim write(Route { ..route, length }).size
+    == write(Route { ..route, length: none }).size + length_size(length)
+}
+
 pub fn read(code: Str, max_points: Size) -> Route {
   claim never panics
   claim terminates

@@ -33,11 +33,17 @@ fn digit_of(byte: u8) -> Digit? {
   }
 }
 
+// How many characters these numbers take. Each takes as many wherever it stands.
+pub spec fn total_width(numbers: [Int]) -> Int {
+  numbers.sum(number => leading_spelling(number / base).size + 1)
+}
+
 pub fn write(numbers: [Size]) -> Text {
   claim never panics
   claim terminates
   claim read(result) == numbers by { spelling_scans(numbers) }
   claim every byte in result.bytes { byte.is_letter() or byte.is_digit() }
+  claim result.size == total_width(numbers) by { spelling_size(numbers) }
 
   // A text that has lost its end is refused, or else has lost at least one whole number.
   claim every size in 0..result.size {

@@ -25,6 +25,7 @@ const first_step = 2
 pub data Outline { moves: List<Move>, stops: List<Stop>, length: Size? = none }
 
 pub fn write(outline: Outline) -> List<Size> {
+  claim result == layout(outline)
   claim read(result) == outline
   claim every size in 0..result.size { read(result[..size]) fails :cut_short }
 

@@ -300,7 +300,7 @@ test "at every limit, a tolerance keeps the promises and never does harm" (
   var rng = random.new(seed)
   track = recorded_tour(edit rng, 30, each(1, 8, 200))
   stops = drawn_stops(edit rng, track, stop_count)
-  var least = Int.max_value()
+  var least = Int.max_value(), had_length = false
   for limit in 0..130 {
     plain = encode(track, stops, limit) catch :too_long(needed) {
       expect encode_recorded(track, stops, limit, tolerance) fails :too_long(n) and n == needed
@@ -320,8 +320,10 @@ test "at every limit, a tolerance keeps the promises and never does harm" (
     if route.length is none {
       // Only a code with no room for a length has none, and these take four characters at most.
       expect encoded == plain and limit < plain.code.size + 4
+      expect not had_length
     } else {
       expect is_length(route.length, track)
+      had_length = true
     }
 
     expect least_deviation(route, track, stops, tolerance) <= F64(encoded.deviation) + float_error

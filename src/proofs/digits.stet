@@ -16,6 +16,12 @@ spec fn leading_spelling(leading: Int) -> [u8] {
   leading_spelling((leading - 1) / base) + [character(base + (leading - 1) % base)]
 }
 
+proof fn spelling_size(numbers: [Size]) {
+  claim spelling(numbers).size == total_width(numbers)
+
+  if numbers.size > 0 { spelling_size(numbers[..numbers.size - 1]) }
+}
+
 // What `read` holds partway through a text.
 spec data Scan { numbers: List<Size>, leading: Int }
 

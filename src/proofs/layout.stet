@@ -12,7 +12,7 @@ spec fn layout(outline: Outline) -> [Int] {
     + stops_layout(outline.stops)
 }
 
-spec fn head_layout(length: Size?) -> [Int] {
+pub spec fn head_layout(length: Size?) -> [Int] {
   if length is some(units) { [version_with_length, units] } else { [version_without_length] }
 }
 
