@@ -28,7 +28,7 @@ fn run_with_stderr(args: &[impl AsRef<OsStr>], input: &str) -> Result<(String, S
     let text = |bytes| String::from_utf8(bytes).unwrap();
     match output.status.code() {
         Some(0) => Ok((text(output.stdout), text(output.stderr))),
-        Some(1) => Err(text(output.stderr)),
+        Some(1) if output.stdout.is_empty() => Err(text(output.stderr)),
         _ => panic!("{output:?}"),
     }
 }
@@ -139,4 +139,39 @@ fn a_tolerance_that_isnt_a_whole_number_gets_the_usage_message() {
             "usage: trail-link encode LIMIT [TOLERANCE] < HIKE, or trail-link decode LINK\n"
         );
     }
+}
+
+/// Encodes a hike with room to spare, and returns what its link decodes to.
+fn read_back(hike: &str) -> Result<String, String> {
+    run(&["encode", "200"], hike).map(|printed| open_link(&printed))
+}
+
+#[test]
+fn heights_arent_taken_for_names() {
+    let complaint = read_back("0 0 1200\n100 50 1210.5 hut\n200 0 -3\n").unwrap_err();
+    assert!(complaint.contains("elevation"), "{complaint}");
+    for hike in ["0 0 7\n100 50\n200 0 8\n", "0 0 1200\n"] {
+        assert_eq!(read_back(hike).unwrap(), hike);
+    }
+}
+
+#[test]
+fn line_ends_and_spaces_dont_change_the_link() {
+    let hike = "0 0 car park\n100 50\n200 0 end\n";
+    let printed = run(&["encode", "200"], hike).unwrap();
+    assert_eq!(open_link(&printed), hike);
+    for same in [
+        "0 0 car park\r100 50\r200 0 end\r",
+        "\n0  0\tcar park\r\n \r\n100\t50\n200 0   end\n\n",
+    ] {
+        assert_eq!(run(&["encode", "200"], same).unwrap(), printed);
+    }
+}
+
+#[test]
+fn a_blank_line_counts_in_a_line_number() {
+    assert_eq!(
+        read_back("0 0\n\nten 5\n").unwrap_err(),
+        "line 3 isn't `X Y` or `X Y NAME`\n"
+    );
 }
