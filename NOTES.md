@@ -16,6 +16,7 @@
 
 ## Other rules
 - There's no elevation or time.
+- In the small caller's rule for heights, a decimal part is a point with digits on both sides, so `5.`, `.5`, `+5` and `1e3` are names.
 - A dropped point is measured to the leg that replaced it, and not to whichever leg is nearest, so losing a lap counts as a loss. A point with a stand-in is measured to its stand-in.
 - Only distance from the leg counts, so doubling back within one straight leg can be lost with a deviation of 0, even with room for its turns. A stop at each turn keeps them.
 - A track whose whole code, with its length, is no longer than the limit is kept whole, with its repeated points, unless rule 4 refuses it. So is one whose code is no longer than that of its start, finish and stops, leaving the length out of both. Its link has a length exactly when that fits beside the whole track. In any other track, points that lie on their leg are dropped, and a pause keeps one point, even if that leaves room.

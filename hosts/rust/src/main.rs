@@ -1,10 +1,13 @@
 //! A small caller of the library, which turns a hike into a link and a link into a hike.
 //!
 //! A hike is written with a line for each point: `X Y`, or `X Y NAME` if it's a stop.
+//! README.md gives the rules.
 use std::{env, error::Error, io, process::ExitCode};
 use stet_trail::{decode, encode_recorded, Point, Stop};
 
 const USAGE: &str = "usage: trail-link encode LIMIT [TOLERANCE] < HIKE, or trail-link decode LINK";
+const ELEVATION: &str =
+    "every point has a number after `X Y`, which looks like an elevation: leave those out";
 const PREFIX: &str = "https://trails.example/t/";
 
 /// The longest track that this caller takes, and so the longest route that its links can hold.
@@ -66,25 +69,46 @@ fn print_hike(link: &str) -> Result<()> {
 
 fn parse_hike(text: &str) -> Result<(Vec<Point>, Vec<Stop>)> {
     let (mut track, mut stops) = (Vec::new(), Vec::new());
-    for (at, line) in text.lines().enumerate() {
+    let lines = text.split("\r\n").flat_map(|part| part.split(['\n', '\r']));
+    for (number, line) in (1..).zip(lines.map(str::trim)) {
+        if line.is_empty() {
+            continue;
+        }
+        let at = track.len();
         if at == MAX_POINTS {
             return Err(format!("the hike has more than {MAX_POINTS} points").into());
         }
-        let mut fields = line.trim().splitn(3, ' ');
-        let mut coordinate = || {
-            let number = fields.next().and_then(|field| field.parse().ok());
-            number.ok_or_else(|| format!("line {} isn't `X Y` or `X Y NAME`", at + 1))
+        let (x, rest) = split_word(line);
+        let (y, name) = split_word(rest);
+        let (Ok(x), Ok(y)) = (x.parse(), y.parse()) else {
+            return Err(format!("line {number} isn't `X Y` or `X Y NAME`").into());
         };
-        track.push(Point {
-            x: coordinate()?,
-            y: coordinate()?,
-        });
-        if let Some(name) = fields.next() {
+        track.push(Point { x, y });
+        if !name.is_empty() {
             stops.push(Stop {
                 at,
                 name: name.into(),
             });
         }
     }
+    let could_be_height = |stop: &Stop| is_number(split_word(&stop.name).0);
+    if track.len() >= 2 && stops.len() == track.len() && stops.iter().all(could_be_height) {
+        return Err(ELEVATION.into());
+    }
     Ok((track, stops))
+}
+
+/// Returns the first word, and what follows the spaces and tabs after it.
+fn split_word(text: &str) -> (&str, &str) {
+    const GAP: [char; 2] = [' ', '\t'];
+    let (word, rest) = text.split_once(GAP).unwrap_or((text, ""));
+    (word, rest.trim_start_matches(GAP))
+}
+
+/// Whether a word is digits, with an optional minus sign and an optional decimal part.
+fn is_number(word: &str) -> bool {
+    let unsigned = word.strip_prefix('-').unwrap_or(word);
+    unsigned
+        .splitn(2, '.')
+        .all(|part| !part.is_empty() && part.bytes().all(|byte| byte.is_ascii_digit()))
 }
