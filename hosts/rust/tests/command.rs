@@ -230,3 +230,15 @@ fn a_million_points_are_taken_however_many_lines_they_fill() {
         "the hike has more than 1000000 points\n"
     );
 }
+
+#[test]
+fn two_stops_on_a_point_dont_look_like_one() {
+    assert_eq!(open_link("bbcacabaabb"), "0 0 a\n0 0 b\n");
+}
+
+#[test]
+fn a_name_cant_reverse_the_text_after_it() {
+    assert_eq!(open_link("cabcabadaHQxb"), "0 0 a\u{fffd}b\n");
+    assert_eq!(open_link("cabcabacAQeAQy"), "0 0 \u{5d4}\u{5e8}\n");
+    assert_eq!(open_link("cabcabadaHPvb"), "0 0 a\u{200d}b\n");
+}

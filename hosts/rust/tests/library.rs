@@ -76,3 +76,9 @@ fn a_tolerance_is_bounded_as_the_limit_is() {
         Err(Error::Call(_))
     ));
 }
+
+#[test]
+fn a_name_with_a_direction_mark_is_given_back_exactly() {
+    let route = decode("cabcabadaHQxb", 1).unwrap();
+    assert_eq!(route.stops[0].name, "a\u{202e}b");
+}
