@@ -13,6 +13,7 @@
 10. A length that my friends see is that of my whole track, whatever was dropped, moved or folded.
 11. A link that I sent before opens as it did, and no length is made up for it.
 12. At one tolerance, a larger limit never gives me a larger deviation, and never takes my link's length away.
+13. The small caller prints each stop on its own line, and never a control code or direction mark from its name.
 
 ## Other rules
 - There's no elevation or time.

@@ -39,6 +39,8 @@ A hike has a line for each point: `X Y`, or `X Y NAME` for a stop.
 - Any run of spaces or tabs parts X, Y and the name. Those inside a name are kept.
 - There's no elevation, and a height can't be told from a name. So a hike of two or more points is refused if every point has a name whose first word is a number: digits, with an optional minus sign and an optional decimal part, as in `1200` or `-3.5`.
 
+`decode` prints a point once for each of its stops, in order. In a name, it prints U+FFFD for a control code, and for a mark that breaks the line or sets its direction: U+061C, U+200E, U+200F, U+2028 to U+202E and U+2066 to U+2069. The library gives every name back exactly.
+
 If a link has a length, `decode` prints `length: N` on standard error, so that its output is still a hike. Its tests run with `cargo test --release`. The format is described at the top of src/layout.stet and src/digits.stet.
 
 ## How long the hike is

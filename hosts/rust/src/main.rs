@@ -53,18 +53,25 @@ fn print_hike(link: &str) -> Result<()> {
     let route = decode(link.strip_prefix(PREFIX).unwrap_or(link), MAX_POINTS)?;
     let mut stops = route.stops.iter().peekable();
     for (at, Point { x, y }) in route.points.iter().enumerate() {
-        print!("{x} {y}");
-        while let Some(stop) = stops.next_if(|stop| stop.at == at) {
-            // A stranger wrote the name, and it could hold a terminal's control codes.
-            print!(" {}", stop.name.replace(char::is_control, "\u{fffd}"));
+        if stops.peek().is_none_or(|stop| stop.at != at) {
+            println!("{x} {y}");
         }
-        println!();
+        while let Some(stop) = stops.next_if(|stop| stop.at == at) {
+            println!("{x} {y} {}", stop.name.replace(could_mislead, "\u{fffd}"));
+        }
     }
     if let Some(length) = route.length {
         // This isn't on standard output, so that what's there is still a hike.
         eprintln!("length: {length}");
     }
     Ok(())
+}
+
+/// A stranger wrote each name. It could hold a terminal's control codes, or marks that break the
+/// line or change the direction of the text after them.
+fn could_mislead(letter: char) -> bool {
+    letter.is_control()
+        || matches!(letter as u32, 0x61c | 0x200e | 0x200f | 0x2028..=0x202e | 0x2066..=0x2069)
 }
 
 fn parse_hike(text: &str) -> Result<(Vec<Point>, Vec<Stop>)> {
