@@ -1,6 +1,6 @@
 //! Runs the built caller as a person would.
 use std::ffi::OsStr;
-use std::io::Write;
+use std::io::{ErrorKind, Write};
 use std::os::unix::ffi::OsStrExt;
 use std::process::{Command, Stdio};
 use stet_trail::{encode, Point, Stop};
@@ -19,12 +19,10 @@ fn run_with_stderr(args: &[impl AsRef<OsStr>], input: &str) -> Result<(String, S
         .stderr(Stdio::piped())
         .spawn()
         .unwrap();
-    child
-        .stdin
-        .take()
-        .unwrap()
-        .write_all(input.as_bytes())
-        .unwrap();
+    // A command that refuses its arguments may end before its input is written.
+    if let Err(error) = child.stdin.take().unwrap().write_all(input.as_bytes()) {
+        assert_eq!(error.kind(), ErrorKind::BrokenPipe);
+    }
     let output = child.wait_with_output().unwrap();
     let text = |bytes| String::from_utf8(bytes).unwrap();
     match output.status.code() {
@@ -288,4 +286,21 @@ fn every_character_prints_as_itself_but_control_codes_and_direction_marks() {
             assert_eq!(printed, shown(letter), "{letter:?}");
         }
     }
+}
+
+const HUGE_LIMIT: &str = "the limit can't be over 72057594037927936\n";
+const HUGE_TOLERANCE: &str = "the tolerance can't be over 72057594037927936\n";
+
+#[test]
+fn a_huge_number_isnt_called_negative() {
+    let huge = "18446744073709551615";
+    assert_eq!(
+        run(&["encode", "200", huge], "0 0\n").unwrap_err(),
+        HUGE_TOLERANCE
+    );
+    assert_eq!(run(&["encode", huge], "0 0\n").unwrap_err(), HUGE_LIMIT);
+    assert_eq!(
+        run(&["encode", "200", "72057594037927936"], "0 0\n").unwrap(),
+        "https://trails.example/t/cabcaa\nworst deviation: 0\n"
+    );
 }
