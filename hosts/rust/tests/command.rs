@@ -304,3 +304,25 @@ fn a_huge_number_isnt_called_negative() {
         "https://trails.example/t/cabcaa\nworst deviation: 0\n"
     );
 }
+
+#[test]
+fn a_limit_or_a_tolerance_of_any_size_is_taken_or_refused_by_name() {
+    for number in (6..100).flat_map(|bits| [-1, 0, 1].map(|more| (1_i128 << bits) + more)) {
+        let text = number.to_string();
+        for (args, complaint) in [
+            (["encode", &text, "15"], HUGE_LIMIT),
+            (["encode", "200", &text], HUGE_TOLERANCE),
+        ] {
+            let expected = (number > 1 << 56).then_some(complaint);
+            assert_eq!(run(&args, "0 0\n").err().as_deref(), expected, "{args:?}");
+        }
+    }
+
+    let nines = "9".repeat(200);
+    assert_eq!(run(&["encode", &nines], "0 0\n").unwrap_err(), HUGE_LIMIT);
+    for text in [format!("{nines}x"), format!("-{nines}")] {
+        assert!(run(&["encode", &text], "0 0\n")
+            .unwrap_err()
+            .starts_with("usage: "));
+    }
+}
