@@ -13,6 +13,9 @@ const PREFIX: &str = "https://trails.example/t/";
 /// The longest track that this caller takes, and so the longest route that its links can hold.
 const MAX_POINTS: usize = 1_000_000;
 
+/// The largest limit or tolerance that the library takes.
+const MAX_SIZE: usize = 1 << 56;
+
 type Result<T> = std::result::Result<T, Box<dyn Error>>;
 
 fn main() -> ExitCode {
@@ -38,8 +41,8 @@ fn main() -> ExitCode {
 
 /// The limit is on the whole link, so the code gets what the prefix leaves.
 fn print_link(limit: &str, tolerance: &str) -> Result<()> {
-    let limit: usize = limit.parse().map_err(|_| USAGE)?;
-    let tolerance: usize = tolerance.parse().map_err(|_| USAGE)?;
+    let limit = parse_size("limit", limit)?;
+    let tolerance = parse_size("tolerance", tolerance)?;
     let (track, stops) = parse_hike(&io::read_to_string(io::stdin())?)?;
     let room = limit.saturating_sub(PREFIX.len());
     let encoded = encode_recorded(&track, &stops, room, tolerance)
@@ -47,6 +50,16 @@ fn print_link(limit: &str, tolerance: &str) -> Result<()> {
     println!("{PREFIX}{}", encoded.code);
     println!("worst deviation: {}", encoded.deviation);
     Ok(())
+}
+
+fn parse_size(name: &str, text: &str) -> Result<usize> {
+    if !is_digits(text.strip_prefix('+').unwrap_or(text)) {
+        return Err(USAGE.into());
+    }
+    match text.parse() {
+        Ok(size) if size <= MAX_SIZE => Ok(size),
+        _ => Err(format!("the {name} can't be over {MAX_SIZE}").into()),
+    }
 }
 
 fn print_hike(link: &str) -> Result<()> {
@@ -115,7 +128,9 @@ fn split_word(text: &str) -> (&str, &str) {
 /// Whether a word is digits, with an optional minus sign and an optional decimal part.
 fn is_number(word: &str) -> bool {
     let unsigned = word.strip_prefix('-').unwrap_or(word);
-    unsigned
-        .splitn(2, '.')
-        .all(|part| !part.is_empty() && part.bytes().all(|byte| byte.is_ascii_digit()))
+    unsigned.splitn(2, '.').all(is_digits)
+}
+
+fn is_digits(text: &str) -> bool {
+    !text.is_empty() && text.bytes().all(|byte| byte.is_ascii_digit())
 }
