@@ -34,7 +34,7 @@ hosts/rust is a small caller. Once the crate is built:
     cargo run -q -- encode 90 15 < summit.txt   # with a tolerance of 15
     cargo run -q -- decode https://trails.example/t/c7fecaL4YzFqGcFqRvbbgsummit
 
-It refuses a limit or a tolerance over 2^56. A hike has a line for each point: `X Y`, or `X Y NAME` for a stop.
+The caller refuses a limit or a tolerance over 2^56. A hike has a line for each point: `X Y`, or `X Y NAME` for a stop.
 - A line ends in LF, CRLF or a lone CR. Blank lines are skipped, though they count in a message's line number.
 - Any run of spaces or tabs parts X, Y and the name. Those inside a name are kept.
 - There's no elevation, and a height can't be told from a name. So a hike of two or more points is refused if every point has a name whose first word is a number: digits, with an optional minus sign and an optional decimal part, as in `1200` or `-3.5`.
