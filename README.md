@@ -22,8 +22,8 @@ fn main() -> Result<(), Box<dyn std::error::Error>> {
     Ok(())
 }
 ```
-- **Points** are on a flat grid, with whole coordinates up to a billion either way. You choose the projection and the unit, such as UTM metres. The deviation is in that unit, rounded up.
-- **A stop** names a point of the track by its index. Give stops in the track's order.
+- **Points** are on a flat grid, with whole coordinates up to a billion either way. You choose the projection and the unit, such as UTM metres. The deviation is in that unit, rounded up. There's no elevation or time.
+- **A stop** names a point of the track by its index. Give stops in the track's order. Their names count toward the limit.
 - **`encode`** fails with `EmptyTrack`, `MisplacedStop` or `TooLong { needed }`. The limit is on the code, so subtract the rest of your link. `TooLong` goes by the start, finish and stops alone, without the hike's length, even where the whole track folds into a shorter code than they do. A track that takes no more than they do is kept whole at every limit that accepts it.
 - **`decode`** takes the most points that you'll accept, since a few characters can hold millions of laps. Pass the size of the longest track that you'd encode. Escape a stop's name before you show it.
 
@@ -101,7 +101,7 @@ Of `decode`, whatever the text:
 - They suppose that memory doesn't run out, and set no limit on how long a call takes, or on the memory that encoding takes.
 - The limits on `decode` count the items in its lists, and not their bytes or spare room. They grow with the code, so bound the size of the links that you accept.
 - Where a track comes back to a place, or a stand-in is near several points, a route may match the track in more than one way. The deviation is the least for one such match, and another may give a smaller one.
-- A code that was changed in any other way than losing its end may decode to another route, or another length.
+- A code has no checksum. One that was changed in any other way than losing its end may decode to another route, or another length.
 - They cover coordinates on the grid, and a limit, a tolerance, a `max_points` or a stop's index of up to 2^56. Those are checked on every call from Rust, and anything else, such as a limit of `usize::MAX`, comes back as `Error::Call`.
 
 ## What's only tested
