@@ -78,6 +78,15 @@ test "a code with laps and a name in any script, worked by hand" {
   expect decode("bdAcAAiAdAAhacdbeeBkG307Lf", 99) == Route { points: laps, stops }
 }
 
+test "a Cyrillic or Chinese name takes about three characters a letter" {
+  spot = path([(0, 0)])
+  cyrillic = [Stop { at: 0, name: "Вершина" }]
+  expect encode(spot, [Stop { at: 0, name: "summit hut" }], 16) fails :too_long(17)
+  expect encode(spot, cyrillic, 27) fails :too_long(28)
+  expect encode(spot, cyrillic, 99).code == "cabcabahABtACxADdADlAC0ADaACs"
+  expect encode(spot, [Stop { at: 0, name: "山顶" }], 99).code == "cabcabacXSmAISb"
+}
+
 test "a short code can't ask for more points than the caller allows" {
   bomb = digits.write([1, 2, 2, 0, 0, 1, 1 << 40, 0])
   expect decode(bomb, 1_000_000) fails :too_many_points(1_000_000)

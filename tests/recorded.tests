@@ -110,6 +110,16 @@ test "a track that fits whole has no stand-ins" {
     == Encoded { code: "cCWdfcaA5eacA5ceAZ4A5daa", deviation: 0 }
 }
 
+test "of two equally good folds, the one by pass is chosen" {
+  // Merging by leg would give cDH0fcaBBsaBBrgacbBBrAAia, with the same deviation.
+  track = path([(0, 0), (1000, 3), (0, 3), (1000, 0), (0, 500)])
+  encoded = encode_recorded(track, [], 25, 5)
+  expect encoded == Encoded { code: "cDH0ecaBBsaaccBBrAAia", deviation: 3 }
+
+  points = path([(0, 0), (1000, 0), (0, 0), (1000, 0), (0, 500)])
+  expect decode(encoded.code, 5) == Route { points, stops: [], length: 4118 }
+}
+
 fn drawn_stops(edit rng: random.Rng, track: [Point], count: Size) -> List<Stop> {
   List.filled_by(count, _ => rng.below(track.size)).sorted().map(at => Stop { at, name: "" })
 }

@@ -5,6 +5,9 @@ use std::os::unix::ffi::OsStrExt;
 use std::process::{Command, Stdio};
 use stet_trail::{encode, Point, Stop};
 
+const USAGE: &str =
+    "usage: trail-link encode LIMIT [TOLERANCE] < HIKE, or trail-link decode LINK\n";
+
 /// Returns what the command printed, or its complaint if it failed.
 fn run(args: &[impl AsRef<OsStr>], input: &str) -> Result<String, String> {
     run_with_stderr(args, input).map(|(stdout, _)| stdout)
@@ -133,10 +136,7 @@ fn without_a_tolerance_the_link_is_that_of_a_tolerance_of_0() {
 #[test]
 fn a_tolerance_that_isnt_a_whole_number_gets_the_usage_message() {
     for tolerance in ["-1", "ten", "1.5", ""] {
-        assert_eq!(
-            run(&["encode", "145", tolerance], "").unwrap_err(),
-            "usage: trail-link encode LIMIT [TOLERANCE] < HIKE, or trail-link decode LINK\n"
-        );
+        assert_eq!(run(&["encode", "145", tolerance], "").unwrap_err(), USAGE);
     }
 }
 
@@ -324,5 +324,63 @@ fn a_limit_or_a_tolerance_of_any_size_is_taken_or_refused_by_name() {
         assert!(run(&["encode", &text], "0 0\n")
             .unwrap_err()
             .starts_with("usage: "));
+    }
+}
+
+#[test]
+fn a_route_that_is_shared_again_has_its_own_length_and_not_the_hikes() {
+    let open = |printed: &str| run_with_stderr(&["decode", printed.lines().next().unwrap()], "");
+    let first = run(&["encode", "90"], include_str!("../summit.txt")).unwrap();
+    assert!(first.ends_with("\nworst deviation: 56\n"));
+    let (route, note) = open(&first).unwrap();
+    assert_eq!(route.lines().count(), 11);
+    assert_eq!(note, "length: 2599\n");
+
+    let second = run(&["encode", "90"], &route).unwrap();
+    assert!(second.ends_with("\nworst deviation: 0\n"));
+    assert_eq!(open(&second).unwrap(), (route, "length: 2433\n".into()));
+}
+
+#[test]
+fn a_link_that_gained_something_in_a_chat_is_refused() {
+    assert_eq!(
+        run(&["decode", "https://trails.example/t/cabcaa."], "").unwrap_err(),
+        "the code has something other than a letter or a digit at offset 6\n"
+    );
+    assert_eq!(
+        run(&["decode", "cabcaacabcaa"], "").unwrap_err(),
+        "the code doesn't describe a route\n"
+    );
+}
+
+#[test]
+fn a_limit_under_the_size_of_the_prefix_leaves_no_room() {
+    assert_eq!(
+        run(&["encode", "10"], "0 0\n").unwrap_err(),
+        "can't make a code of up to 0 characters: the start, finish and stops alone need 5 characters\n"
+    );
+}
+
+#[test]
+fn a_hike_of_blank_lines_has_no_points() {
+    assert_eq!(
+        run(&["encode", "200"], "\n \n").unwrap_err(),
+        "can't make a code of up to 175 characters: the track has no points\n"
+    );
+}
+
+#[test]
+fn a_limit_may_have_a_plus_sign() {
+    assert_eq!(
+        run(&["encode", "+200"], "0 0\n").unwrap(),
+        "https://trails.example/t/cabcaa\nworst deviation: 0\n"
+    );
+}
+
+#[test]
+fn too_few_or_too_many_arguments_get_the_usage_message() {
+    let wrong: [&[&str]; 4] = [&[], &["encode"], &["decode"], &["encode", "200", "15", "3"]];
+    for args in wrong {
+        assert_eq!(run(args, "0 0\n").unwrap_err(), USAGE, "{args:?}");
     }
 }
