@@ -7,7 +7,8 @@ import ./src/geometry {
   is_near, is_near_spot, least_reach_covers, legs_are_near,
 }
 import ./src/length { is_length_of, length_of }
-import ./src/ranking { Merging, Ranking, has_stand_ins, most_places, rank, rank_passes }
+import ./src/merging { Merging, has_stand_ins, rank_passes }
+import ./src/ranking { Ranking, most_places, rank }
 import ./src/route {
   Point, Route, Stop, are_in_order, are_rising, is_first_misplaced, misplaced_stop, stops_size,
 }
