@@ -4,10 +4,10 @@
 // other pass by its place, and all of that group are moved to one stand-in.
 
 import ./codec
-import ./geometry { Farthest, Square, are_near, is_within, square_between, worst_square }
+import ./geometry { Square, are_near, is_within, square_between, worst_square }
 import ./passes { Bounds, Pass, are_inside, block_bounds, middle_pass, passes_by }
 import ./ranking { Ranking, most_places }
-import ./route { Point, Stop, are_in_order }
+import ./route { Point, Stop, are_in_order, are_rising }
 import ./sketch { Leg, Sketch }
 import ./thinning { kept_indexes, route_through }
 
@@ -19,9 +19,6 @@ pub type Merging =
   // Those on the leg that's being split, on every lap. The laps of any other leg are moved only if
   // they all come within reach, so they stay alike.
   | by_leg
-
-// A walk to the start may have larger bends than the laps, and so take the first groups.
-const groups_to_find_laps = 32
 
 // Ranks groups of points until their code outgrows `limit`. A group has a point from each pass by a
 // place, and one of them stands in for the rest. So the passes keep the same points, and fold.
@@ -42,65 +39,40 @@ pub fn rank_passes(
 
   required = kept_indexes(track, stops, [])
   blocks = block_bounds(track)
-  var least_square = worst_square(track, required)
-  var merger = Merger { sketch: Sketch(track, required), moved: copy track }, cuts = List<Size>()
-
-  // A stop can't move, so it stands in for the other passes. But if it's out of reach of some laps,
-  // moving just the rest would make the laps differ, which costs more than one break at the stop.
-  stop_reach = reach_for(tolerance, least_square)
-  for at in required {
-    invariant merger.is_sound(track, tolerance) and merger.pins(track, required)
-
-    if at == 0 or at == track.size - 1 { continue }
-    passes = passes_by(track, blocks, track[at], stop_reach)
-    if passes.all(pass => is_within(track[pass.nearest], track[at], stop_reach)) {
-      merger.merge(track, passes, at, stop_reach)
-    }
-  }
+  var merger = Merger(track, required)
+  merger.merge_at_stops(track, blocks, required, tolerance)
 
   for groups in 0..=most_places(limit) {
     invariant merger.is_sound(track, tolerance) and merger.pins(track, required)
-    invariant every cut in cuts { cut <= merger.order.size }
+    invariant every cut in merger.cuts { cut <= merger.order.size }
 
-    // A move is never undone, so once no leg is worse than one, more points can't help.
-    leg = merger.sketch.worst()
-    if leg is not some(worst) or worst.farthest.square <= merger.worst_move {
-      if merger.worst_move < least_square { cuts.push(merger.order.size) }
-      break
-    }
-
-    // A leg that ends where it began may be left out of the route, so it's no measure of a cut.
-    Farthest { at, square } = worst.farthest
-    if square < least_square and merger.moved[worst.from] != merger.moved[worst.to] {
-      least_square = square
-      cuts.push(merger.order.size)
-    }
+    next = merger.leg_to_split()
+    merger.record_cut(next)
+    leg = next else break
 
     // With many laps, a group can cost a search of the whole track and many characters. The code is
     // measured at the same times whatever the limit, so a larger one never ends the ranking sooner.
     if groups.is_power_of_two() {
       size = merger.code_size(stops)
-      if size > limit { break }
-
-      // Merging by leg is for many laps, which fold to under half a character a point. Without them
-      // its groups are small, and it would search the track far more often than merging by pass.
-      has_laps = 2 * size <= merger.order.size
-      if merging is :by_leg and groups >= groups_to_find_laps and not has_laps { break }
+      if size > limit or merging.gives_up(groups, merger.order.size, size) { break }
     }
 
-    reach = reach_for(tolerance, square)
-    (stand_in, passes) = match merging {
-      :by_pass => group_by_pass(track, blocks, at, reach)
-      :by_leg => merger.group_by_leg(track, blocks, worst, reach)
-    }
-
-    merger.merge(track, passes, stand_in, reach)
-
-    // The merge may have passed over this leg, which would then stay the worst for good.
-    if not merger.sketch.is_kept[worst.from + 1..worst.to].has(true) { merger.keep([at]) }
+    merger.split(track, blocks, leg, merging, tolerance)
   }
 
-  (Ranking { order: merger.order, cuts }, merger.moved)
+  (Ranking { order: merger.order, cuts: merger.cuts }, merger.moved)
+}
+
+// How many groups are merged by leg before their code has to show that there are many laps. A walk
+// to the start may have larger bends than the laps, and so take the first groups.
+const groups_to_find_laps = 32
+
+// Whether to stop merging, though there's room for more. Merging by leg is for many laps, which
+// fold to under half a character a point. Without them its groups are small, and it would search
+// the track far more often than merging by pass.
+fn Merging.gives_up(self, groups: Size, point_count: Size, code_size: Size) -> Bool {
+  has_laps = 2 * code_size <= point_count
+  self is :by_leg and groups >= groups_to_find_laps and not has_laps
 }
 
 // Whether each point of `moved` is one of the track's, within `tolerance` of the one at its index.
@@ -109,25 +81,28 @@ pub spec fn has_stand_ins(moved: [Point], track: [Point], tolerance: Int) -> Boo
     and every at, point in moved { track.has(point) and are_near(track[at], point, tolerance) }
 }
 
-// How far a point may be moved. To move one farther than the route strays would make it worse.
-fn reach_for(tolerance: Size, worst: Square) -> Size { min(tolerance, worst.isqrt()) }
-
-// Returns the index of a stand-in for the point at `at`, and the passes that may be moved to it.
-fn group_by_pass(track: [Point], blocks: [Bounds], at: Size, reach: Size) -> (Size, List<Pass>) {
-  proved require at < track.size
-  claim result.0 < track.size and are_inside(result.1, track.size)
-
-  stand_in = middle_pass(track, passes_by(track, blocks, track[at], reach), at, reach)
-  (stand_in, passes_by(track, blocks, track[stand_in], reach))
-}
-
 // A route so far, in which passes share their points.
 type Merger {
   sketch: Sketch,
   // The track, with the points in `order` moved to their stand-ins.
   moved: List<Point>,
+  // These two are the `Ranking` so far.
   order: List<Size> = [],
+  cuts: List<Size> = [],
+  // The square of the least deviation so far, which a new cut has to beat.
+  least_square: Square,
+  // The square of the farthest that a point has been moved.
   worst_move: Square = 0,
+}
+
+fn Merger.new(track: [Point], required: [Size]) -> Merger {
+  proved require are_rising(required, track.size)
+
+  Merger {
+    sketch: Sketch(track, required),
+    moved: track,
+    least_square: worst_square(track, required),
+  }
 }
 
 spec fn Merger.is_sound(self, track: [Point], tolerance: Int) -> Bool {
@@ -141,6 +116,90 @@ spec fn Merger.pins(self, track: [Point], indexes: [Size]) -> Bool {
   every at in indexes {
     @sketch.is_kept.get(at) == true and @moved.get(at) == track.get(at)
   }
+}
+
+// A stop can't move, so it stands in for the other passes. But if it's out of reach of some laps,
+// moving just the rest would make the laps differ, which costs more than one break at the stop.
+fn Merger.merge_at_stops(
+  edit self,
+  track: [Point],
+  blocks: [Bounds],
+  required: [Size],
+  tolerance: Size,
+) {
+  proved require @is_sound(track, tolerance), @pins(track, required)
+  claim @is_sound(track, tolerance) and @pins(track, required)
+
+  reach = reach_for(tolerance, @least_square)
+  for at in required {
+    invariant @is_sound(track, tolerance) and @pins(track, required)
+
+    if at == 0 or at == track.size - 1 { continue }
+    passes = passes_by(track, blocks, track[at], reach)
+    if passes.all(pass => is_within(track[pass.nearest], track[at], reach)) {
+      @merge(track, passes, at, reach)
+    }
+  }
+}
+
+// The worst leg. A move is never undone, so once no leg is worse than the farthest move, more
+// points can't help, and this is none.
+fn Merger.leg_to_split(edit self) -> Leg? {
+  leg = try @sketch.worst()
+  if leg.farthest.square > @worst_move { leg } else { none }
+}
+
+// Lets the ranking be cut here, if the route is the best so far. Its deviation is that of the leg
+// to split, or with none, that of the farthest move.
+fn Merger.record_cut(edit self, to_split: Leg?) {
+  // A leg that ends where it began may be left out of the route, so it's no measure of a cut.
+  if to_split is some(leg) and @moved[leg.from] == @moved[leg.to] { return }
+
+  square = to_split?.farthest.square else @worst_move
+  if square < @least_square {
+    @least_square = square
+    @cuts.push(@order.size)
+  }
+}
+
+// Splits a leg by merging the group of passes by its farthest point.
+fn Merger.split(
+  edit self,
+  track: [Point],
+  blocks: [Bounds],
+  leg: Leg,
+  merging: Merging,
+  tolerance: Size,
+) {
+  proved require @is_sound(track, tolerance)
+  proved require leg.from <= leg.farthest.at <= leg.to, leg.from < leg.to < track.size
+  claim @is_sound(track, tolerance) and @order.size >= (old @order).size
+  claim every at in 0..track.size {
+    if (old @sketch).is_kept[at] { @sketch.is_kept[at] and @moved[at] == (old @moved)[at] }
+  }
+
+  reach = reach_for(tolerance, leg.farthest.square)
+  (stand_in, passes) = match merging {
+    :by_pass => group_by_pass(track, blocks, leg.farthest.at, reach)
+    :by_leg => @group_by_leg(track, blocks, leg, reach)
+  }
+
+  @merge(track, passes, stand_in, reach)
+
+  // The merge may have passed over this leg, which would then stay the worst for good.
+  if not @sketch.is_split(leg) { @keep([leg.farthest.at]) }
+}
+
+// How far a point may be moved. To move one farther than the route strays would make it worse.
+fn reach_for(tolerance: Size, worst: Square) -> Size { min(tolerance, worst.isqrt()) }
+
+// Returns the index of a stand-in for the point at `at`, and the passes that may be moved to it.
+fn group_by_pass(track: [Point], blocks: [Bounds], at: Size, reach: Size) -> (Size, List<Pass>) {
+  proved require at < track.size
+  claim result.0 < track.size and are_inside(result.1, track.size)
+
+  stand_in = middle_pass(track, passes_by(track, blocks, track[at], reach), at, reach)
+  (stand_in, passes_by(track, blocks, track[stand_in], reach))
 }
 
 // Returns the index of a stand-in for a leg's farthest point, and the passes that may be moved to

@@ -56,9 +56,16 @@ pub fn Sketch.worst(edit self) -> Leg? {
   claim if result is some(leg) { leg.from <= leg.farthest.at <= leg.to < @is_kept.size }
 
   while @legs.peek() is some(leg) {
-    if not @is_kept[leg.from + 1..leg.to].has(true) { return leg }
+    if not @is_split(leg) { return leg }
     @legs.pop(is_worse)
   }
 
   none
+}
+
+// Whether a point between a leg's ends has been kept since it was measured.
+pub fn Sketch.is_split(self, leg: Leg) -> Bool {
+  proved require leg.from < leg.to < @is_kept.size
+
+  @is_kept[leg.from + 1..leg.to].has(true)
 }
