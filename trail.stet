@@ -3,8 +3,7 @@
 import ./src/codec
 import ./src/errors { DecodeError, EncodeError }
 import ./src/geometry {
-  Fraction, covers, deviation, deviation_from, ends_are_near, is_least_cover, is_least_reach,
-  is_near, is_near_spot, least_reach_covers, legs_are_near,
+  deviation, deviation_from, ends_are_near, is_cover, is_least_cover, is_near,
 }
 import ./src/length { is_length_of, length_of }
 import ./src/merging { Merging, has_stand_ins, rank_passes }
@@ -12,9 +11,7 @@ import ./src/ranking { Ranking, most_places, rank }
 import ./src/route {
   Point, Route, Stop, are_in_order, are_rising, is_first_misplaced, misplaced_stop, stops_size,
 }
-import ./src/thinning {
-  has_required, is_thinned, keeps_required, kept_indexes, route_through, stands_for,
-}
+import ./src/thinning { has_required, keeps_required, kept_indexes, route_through, stands_for }
 
 pub data Encoded {
   // ASCII letters and digits, and no more of them than the limit.
@@ -65,7 +62,8 @@ export fn encode(track: [Point], stops: [Stop], limit: Size) -> Encoded fails En
   claim if succeeds {
     route = decode(result.code, track.size)
     any kept: List<Size> {
-      is_thinned(route, track, stops, kept) and is_least_reach(track, kept, result.deviation)
+      stands_for(route, track, stops, kept, 0)
+        and is_least_cover(route.points, track, kept, result.deviation)
     }
   }
 
@@ -143,11 +141,11 @@ export fn encode(track: [Point], stops: [Stop], limit: Size) -> Encoded fails En
     deviation: deviation(track, kept),
   }
 
-  proof route_is_near(track, kept, encoded.deviation)
+  proof route_is_near(kept.map(at => track[at]), track, kept, encoded.deviation)
   proof whole_track_has_no_deviation(track, kept, encoded.deviation)
 
   // These are the indexes that the claim on the route's points says exist.
-  prove is_thinned(decode(encoded.code, track.size), track, stops, kept)
+  prove stands_for(decode(encoded.code, track.size), track, stops, kept, 0)
   encoded
 }
 
@@ -200,7 +198,7 @@ export fn encode_recorded(track: [Point], stops: [Stop], limit: Size, tolerance:
     route = decode(result.code, track.size)
     any kept: List<Size> {
       stands_for(route, track, stops, kept, tolerance)
-        and is_least_cover(result.deviation, route.points, track, kept)
+        and is_least_cover(route.points, track, kept, result.deviation)
     }
   }
 
@@ -243,18 +241,6 @@ export fn encode_recorded(track: [Point], stops: [Stop], limit: Size, tolerance:
   }
 
   plain = encode(track, stops, limit)
-
-  // A route with no stand-ins keeps the promises about them too.
-  prove every kept: List<Size> {
-    thinned = decode(plain.code, track.size)
-    if is_thinned(thinned, track, stops, kept) and is_least_reach(track, kept, plain.deviation) {
-      stands_for(thinned, track, stops, kept, tolerance)
-        and is_least_cover(plain.deviation, thinned.points, track, kept)
-    }
-  } by {
-    least_reach_covers(track, kept, plain.deviation)
-  }
-
   if tolerance == 0 or plain.deviation == 0 { return plain }
 
   // Each way of merging folds some recordings that the other doesn't. Both are tried even if the
@@ -262,12 +248,13 @@ export fn encode_recorded(track: [Point], stops: [Stop], limit: Size, tolerance:
   length = length_of(track)
   by_pass = draft_with_stand_ins(track, stops, length, :by_pass, limit, tolerance)
   by_leg = draft_with_stand_ins(track, stops, length, :by_leg, limit, tolerance)
-  Draft { moved, kept, reach } = if by_leg.reach < by_pass.reach { by_leg } else { by_pass }
-  merged = Encoded { code: code_through(moved, stops, kept, length), deviation: reach }
+  draft = if by_leg.deviation < by_pass.deviation { by_leg } else { by_pass }
+  Draft { moved, kept, .. } = draft
+  merged = Encoded { code: code_through(moved, stops, kept, length), deviation: draft.deviation }
 
   // These are the route and the indexes that the claims speak of.
   spec route = route_through(moved, stops, kept, length)
-  proof covered_route_is_near(route.points, track, kept, merged.deviation)
+  proof route_is_near(route.points, track, kept, merged.deviation)
   prove has_required(route, track, stops) and stands_for(route, track, stops, kept, tolerance)
   prove every max_points: Size {
     if max_points >= track.size {
@@ -339,8 +326,7 @@ type Draft {
   moved: List<Point>,
   // The indexes of the route's points.
   kept: List<Size>,
-  // The route's deviation.
-  reach: Size,
+  deviation: Size,
 }
 
 // Merges a track's passes, and keeps as many points as fit beside the length.
@@ -357,12 +343,16 @@ fn draft_with_stand_ins(
   claim terminates
   claim has_stand_ins(result.moved, track, tolerance) and keeps_required(track, stops, result.kept)
   claim every at in kept_indexes(track, stops, []) { result.moved[at] == track[at] }
-  claim is_least_cover(result.reach, result.kept.map(at => result.moved[at]), track, result.kept)
+  claim is_least_cover(
+    result.kept.map(at => result.moved[at]),
+    track,
+    result.kept,
+    result.deviation,
+  )
 
   (ranking, moved) = rank_passes(track, stops, merging, limit, tolerance)
   kept = best_cut(moved, stops, length, kept_indexes(track, stops, []), limit, ranking)
-  reach = deviation_from(kept.map(at => moved[at]), track, kept)
-  Draft { moved, kept, reach }
+  Draft { moved, kept, deviation: deviation_from(kept.map(at => moved[at]), track, kept) }
 }
 
 // Returns the required points, and as many of the highest ranked as fit beside the length.
@@ -409,50 +399,26 @@ fn code_through(track: [Point], stops: [Stop], kept: [Size], length: Size?) -> T
   codec.write(route_through(track, stops, kept, length))
 }
 
-// Whether a point is within `reach` of one of a route's legs, or of its start if it has no legs.
-spec fn is_near_route(point: Point, route: [Point], reach: Int) -> Bool {
-  any i in 0..route.size { is_near(point, route[max(i - 1, 0)], route[i], reach) }
+// Whether a point is within `distance` of one of a route's legs, or of its start if it has no legs.
+spec fn is_near_route(point: Point, route: [Point], distance: Int) -> Bool {
+  any i in 0..route.size { is_near(point, route[max(i - 1, 0)], route[i], distance) }
 }
 
-proof fn route_is_near(track: [Point], kept: [Size], reach: Size) {
-  require keeps_required(track, [], kept), legs_are_near(track, kept, reach)
-  claim every point in track { is_near_route(point, kept.map(at => track[at]), reach) }
-  claim kept.size <= track.size
-
-  route = kept.map(at => track[at])
-  prove every at, point in track { is_near_route(point, route, reach) } by {
-    leg = kept.find_where(index => index >= at) else 0
-    if leg == 0 {
-      prove is_near_spot(point, route[0], route[0], Fraction { part: 0, whole: 1 }, reach)
-    }
-
-    // The leg that ends at the next kept point is the one that replaced this point.
-    prove is_near(point, route[max(leg - 1, 0)], route[leg], reach)
-  }
-}
-
-proof fn covered_route_is_near(route: [Point], track: [Point], kept: [Size], reach: Size) {
+proof fn route_is_near(route: [Point], track: [Point], kept: [Size], distance: Size) {
   require keeps_required(track, [], kept),
     route.size == kept.size,
-    covers(reach, route, track, kept)
-  claim every point in track { is_near_route(point, route, reach) }
+    is_cover(route, track, kept, distance)
+  claim every point in track { is_near_route(point, route, distance) }
   claim kept.size <= track.size
 
-  prove every at, point in track { is_near_route(point, route, reach) } by {
+  prove every at, point in track { is_near_route(point, route, distance) } by {
     leg = kept.find_where(index => index >= at) else 0
-    ends_are_near(route[max(leg - 1, 0)], route[leg], point, reach)
+    ends_are_near(route[max(leg - 1, 0)], route[leg], point, distance)
   }
 }
 
-proof fn whole_track_has_no_deviation(track: [Point], kept: [Size], reach: Size) {
-  require are_rising(kept, track.size), is_least_reach(track, kept, reach)
-  claim if (every i, at in kept { at == i }) { reach == 0 }
-
-  if reach > 0 {
-    prove every a: Point, b: Point {
-      is_near(a, a, b, reach - 1) and is_near(b, a, b, reach - 1)
-    } by {
-      ends_are_near(a, b, a, reach - 1)
-    }
-  }
+proof fn whole_track_has_no_deviation(track: [Point], kept: [Size], distance: Size) {
+  require are_rising(kept, track.size)
+  require is_least_cover(kept.map(at => track[at]), track, kept, distance)
+  claim if (every i, at in kept { at == i }) { distance == 0 }
 }

@@ -7,61 +7,47 @@ part proofs/geometry
 // How far along a leg something is.
 pub spec data Fraction { part: Int, whole: Int }
 
-// Whether some spot on the leg from a to b is within `reach` of p. This is the meaning of distance
-// in the claims, and shares nothing with the code.
-pub spec fn is_near(p: Point, a: Point, b: Point, reach: Int) -> Bool {
-  any along: Fraction { is_near_spot(p, a, b, along, reach) }
+// Whether some spot on the leg from a to b is within `distance` of p. This is the meaning of
+// distance in the claims, and shares nothing with the code.
+pub spec fn is_near(p: Point, a: Point, b: Point, distance: Int) -> Bool {
+  any along: Fraction { is_near_spot(p, a, b, along, distance) }
 }
 
 // Both sides of the comparison are multiplied by `whole`, to keep them exact.
-pub spec fn is_near_spot(p: Point, a: Point, b: Point, along: Fraction, reach: Int) -> Bool {
+pub spec fn is_near_spot(p: Point, a: Point, b: Point, along: Fraction, distance: Int) -> Bool {
   dx = along.whole * (p.x - a.x) - along.part * (b.x - a.x)
   dy = along.whole * (p.y - a.y) - along.part * (b.y - a.y)
   0 <= along.part <= along.whole
     and along.whole > 0
-    and reach >= 0
-    and dx * dx + dy * dy <= reach * reach * along.whole * along.whole
+    and distance >= 0
+    and dx * dx + dy * dy <= distance * distance * along.whole * along.whole
 }
 
-// Whether each point of the track is within `reach` of the leg that replaces it.
-pub spec fn legs_are_near(track: [Point], kept: [Size], reach: Int) -> Bool {
-  require are_rising(kept, track.size)
-
-  every leg in 1..kept.size {
-    every i in kept[leg - 1]..=kept[leg] {
-      is_near(track[i], track[kept[leg - 1]], track[kept[leg]], reach)
-    }
-  }
+// Whether two points are within `distance` of each other.
+pub spec fn are_near(a: Point, b: Point, distance: Int) -> Bool {
+  distance >= 0 and (a.x - b.x) * (a.x - b.x) + (a.y - b.y) * (a.y - b.y) <= distance * distance
 }
 
-// Whether `reach` is the least whole number that covers each point's distance to its leg.
-pub spec fn is_least_reach(track: [Point], kept: [Size], reach: Int) -> Bool {
-  require are_rising(kept, track.size)
-
-  legs_are_near(track, kept, reach) and (reach == 0 or not legs_are_near(track, kept, reach - 1))
-}
-
-// Whether two points are within `reach` of each other.
-pub spec fn are_near(a: Point, b: Point, reach: Int) -> Bool {
-  reach >= 0 and (a.x - b.x) * (a.x - b.x) + (a.y - b.y) * (a.y - b.y) <= reach * reach
-}
-
-// Whether `reach` covers a route whose `points` stand for the track's at the indexes `kept`. Each
-// of those is within it of its stand-in, and each of the others is within it of its leg.
-pub spec fn covers(reach: Int, points: [Point], track: [Point], kept: [Size]) -> Bool {
+// Whether `distance` covers a route whose `points` stand for the track's at the indexes `kept`.
+// Each of those is that near to the point that stands for it, which may be itself, and each of the
+// others is that near to the leg that replaces it.
+pub spec fn is_cover(points: [Point], track: [Point], kept: [Size], distance: Int) -> Bool {
   require are_rising(kept, track.size), points.size == kept.size
 
-  (every i, at in kept { are_near(track[at], points[i], reach) }) and every leg in 1..kept.size {
+  (every i, at in kept { are_near(track[at], points[i], distance) }) and every leg in 1..kept.size {
     every i in kept[leg - 1] + 1..kept[leg] {
-      is_near(track[i], points[leg - 1], points[leg], reach)
+      is_near(track[i], points[leg - 1], points[leg], distance)
     }
   }
 }
 
-pub spec fn is_least_cover(reach: Int, points: [Point], track: [Point], kept: [Size]) -> Bool {
+// Whether `distance` is the least whole number that covers a route. This is the meaning of
+// deviation in the claims.
+pub spec fn is_least_cover(points: [Point], track: [Point], kept: [Size], distance: Int) -> Bool {
   require are_rising(kept, track.size), points.size == kept.size
 
-  covers(reach, points, track, kept) and (reach == 0 or not covers(reach - 1, points, track, kept))
+  is_cover(points, track, kept, distance)
+    and (distance == 0 or not is_cover(points, track, kept, distance - 1))
 }
 
 pub type Square = Int where it >= 0
@@ -120,25 +106,23 @@ pub fn square_between(a: Point, b: Point) -> Square {
   (a.x - b.x) * (a.x - b.x) + (a.y - b.y) * (a.y - b.y)
 }
 
-// Whether two points are no more than `reach` apart.
-pub fn is_within(a: Point, b: Point, reach: Int) -> Bool {
-  claim if reach >= 0 { result == are_near(a, b, reach) }
+// Whether two points are no more than `distance` apart.
+pub fn is_within(a: Point, b: Point, distance: Int) -> Bool {
+  claim if distance >= 0 { result == are_near(a, b, distance) }
 
-  square_between(a, b) <= i128(reach) * reach
+  square_between(a, b) <= i128(distance) * distance
 }
 
 // The greatest distance from a point of the track to the leg that replaces it, rounded up, if only
 // the points at the indexes `kept` remain.
 pub fn deviation(track: [Point], kept: [Size]) -> Size {
   proved require are_rising(kept, track.size)
-  claim legs_are_near(track, kept, result) by {
-    // The code compares squares, and the claim speaks of a spot on the leg.
-    legs_near_by_squares(track, kept, result)
-  }
 
-  // It's the least such number.
-  claim if result > 0 { not legs_are_near(track, kept, result - 1) } by {
-    legs_near_by_squares(track, kept, max(result - 1, 0))
+  spec points = kept.map(at => track[at])
+  claim is_least_cover(points, track, kept, result) by {
+    // The code compares squares, and the claim speaks of a spot on the leg.
+    cover_by_squares(points, track, kept, track, result)
+    cover_by_squares(points, track, kept, track, max(result - 1, 0))
   }
 
   root_rounded_up(worst_square(track, kept))
@@ -150,20 +134,23 @@ pub fn deviation_from(points: [Point], track: [Point], kept: [Size]) -> Size {
   proved require are_rising(kept, track.size), points.size == kept.size
   claim never panics
   claim terminates
-  claim is_least_cover(result, points, track, kept)
+  claim is_least_cover(points, track, kept, result)
 
   var moved = copy track, worst_move: Square = 0
   for i, at in kept {
     invariant is_patched(moved, track, kept[..i], points[..i])
     invariant every j in 0..i { square_between(track[kept[j]], points[j]) <= worst_move }
+    invariant worst_move == 0
+      or any j in 0..i { square_between(track[kept[j]], points[j]) == worst_move }
 
     moved[at] = points[i]
     worst_move = max(worst_move, square_between(track[at], points[i]))
   }
 
-  (by_moves, by_legs) = (root_rounded_up(worst_move), deviation(moved, kept))
-  proof least_cover_is_the_larger(points, track, kept, moved, by_moves, by_legs)
-  max(by_moves, by_legs)
+  least = root_rounded_up(max(worst_move, worst_square(moved, kept)))
+  proof cover_by_squares(points, track, kept, moved, least)
+  proof cover_by_squares(points, track, kept, moved, max(least - 1, 0))
+  least
 }
 
 fn root_rounded_up(square: Square) -> Size {

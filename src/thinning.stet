@@ -22,19 +22,9 @@ pub spec fn has_required(route: Route, track: [Point], stops: [Stop]) -> Bool {
     }
 }
 
-// Whether a route is the track's points at the indexes `kept`, in the track's order, with each stop
-// at its own visit and not just at the same place.
-pub spec fn is_thinned(route: Route, track: [Point], stops: [Stop], kept: [Size]) -> Bool {
-  keeps_required(track, stops, kept)
-    and route.points == kept.map(at => track[at])
-    and route.stops.size == stops.size
-    and every i, stop in stops {
-      route.stops[i].name == stop.name and kept.get(route.stops[i].at) == stop.at
-    }
-}
-
-// Like `is_thinned`, but a point of the route may be any of the track's that's within `tolerance`
-// of the one that it stands for.
+// Whether a route's points stand for the track's at the indexes `kept`, in the track's order. Each
+// is one of the track's, within `tolerance` of the one that it stands for, so at 0 it's that very
+// point. Each stop is at its own visit, and not just at the same place.
 pub spec fn stands_for(
   route: Route,
   track: [Point],
@@ -101,7 +91,7 @@ fn marks(size: Size, indexes: [Size]) -> List<Bool> {
 // The route through the points at the indexes `kept`.
 pub fn route_through(track: [Point], stops: [Stop], kept: [Size], length: Size? = none) -> Route {
   proved require are_in_order(stops, track.size), keeps_required(track, stops, kept)
-  claim is_thinned(result, track, stops, kept)
+  claim result.points == kept.map(at => track[at]) and stands_for(result, track, stops, kept, 0)
   claim has_required(result, track, stops)
   claim result.length == length
 

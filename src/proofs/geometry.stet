@@ -15,30 +15,19 @@ spec fn legs_are_within(track: [Point], kept: [Size], end: Int, square: Int) -> 
   every leg in 1..min(end, kept.size) { leg_is_within(track, kept[leg - 1], kept[leg], square) }
 }
 
-proof fn legs_near_by_squares(track: [Point], kept: [Size], reach: Int) {
-  require are_rising(kept, track.size), reach >= 0
-  claim legs_are_near(track, kept, reach) == legs_are_within(track, kept, kept.size, reach * reach)
-
-  prove every p: Point, a: Point, b: Point {
-    is_near(p, a, b, reach) == (scaled_square(p, a, b) <= reach * reach * scale(a, b))
-  } by {
-    near_by_square(p, a, b, reach)
-  }
-}
-
-proof fn near_by_square(p: Point, a: Point, b: Point, reach: Int) {
-  require reach >= 0
-  claim is_near(p, a, b, reach) == (scaled_square(p, a, b) <= reach * reach * scale(a, b))
+proof fn near_by_square(p: Point, a: Point, b: Point, distance: Int) {
+  require distance >= 0
+  claim is_near(p, a, b, distance) == (scaled_square(p, a, b) <= distance * distance * scale(a, b))
 
   corner = corner_of(p, a, b)
-  corner_is_measured(p, a, b, reach * reach)
-  if corner.is_within(reach * reach) {
-    nearest_is_within(corner, reach * reach)
-    corner_gives_gap(p, a, b, corner.nearest(), reach)
+  corner_is_measured(p, a, b, distance * distance)
+  if corner.is_within(distance * distance) {
+    nearest_is_within(corner, distance * distance)
+    corner_gives_gap(p, a, b, corner.nearest(), distance)
   } else {
-    prove every along: Fraction { not is_near_spot(p, a, b, along, reach) } by {
-      if corner.spot_is_within(along, reach * reach) {
-        none_is_nearer(corner, along, reach * reach)
+    prove every along: Fraction { not is_near_spot(p, a, b, along, distance) } by {
+      if corner.spot_is_within(along, distance * distance) {
+        none_is_nearer(corner, along, distance * distance)
       }
     }
   }
@@ -99,10 +88,10 @@ proof fn leg_is_no_farther_than_its_start(p: Point, a: Point, b: Point) {
   corner_is_measured(p, a, b, square_between(p, a))
 }
 
-proof fn corner_gives_gap(p: Point, a: Point, b: Point, along: Fraction, reach: Int) {
-  require reach >= 0
-  claim is_near_spot(p, a, b, along, reach)
-    == corner_of(p, a, b).spot_is_within(along, reach * reach)
+proof fn corner_gives_gap(p: Point, a: Point, b: Point, along: Fraction, distance: Int) {
+  require distance >= 0
+  claim is_near_spot(p, a, b, along, distance)
+    == corner_of(p, a, b).spot_is_within(along, distance * distance)
 }
 
 proof fn nearest_is_within(corner: Corner, square: Int) {
@@ -144,41 +133,29 @@ spec fn is_patched(moved: [Point], track: [Point], kept: [Size], points: [Point]
     and every at in 0..track.size { kept.has(at) or moved[at] == track[at] }
 }
 
-spec fn moves_are_near(points: [Point], track: [Point], kept: [Size], reach: Int) -> Bool {
-  require are_rising(kept, track.size), points.size == kept.size
-
-  every i, at in kept { are_near(track[at], points[i], reach) }
-}
-
-// The least cover is the larger of the least that covers the moves and the least that covers the
-// moved track's legs.
-proof fn least_cover_is_the_larger(
+// A distance covers a route exactly when it covers each move, and its square covers the legs of the
+// moved track.
+proof fn cover_by_squares(
   points: [Point],
   track: [Point],
   kept: [Size],
   moved: [Point],
-  by_moves: Size,
-  by_legs: Size,
+  distance: Int,
 ) {
-  require are_rising(kept, track.size), is_patched(moved, track, kept, points)
-  require moves_are_near(points, track, kept, by_moves)
-  require by_moves == 0 or not moves_are_near(points, track, kept, by_moves - 1)
-  require is_least_reach(moved, kept, by_legs)
-  claim is_least_cover(max(by_moves, by_legs), points, track, kept)
+  require are_rising(kept, track.size), is_patched(moved, track, kept, points), distance >= 0
 
-  reach = max(by_moves, by_legs)
-  legs_stay_near(moved, kept, by_legs, reach)
-  covers_by_legs(points, track, kept, moved, reach)
-  if reach > 0 { covers_by_legs(points, track, kept, moved, reach - 1) }
-}
+  spec covers_moves = every i, at in kept { are_near(track[at], points[i], distance) }
+  claim is_cover(points, track, kept, distance)
+    == (covers_moves and legs_are_within(moved, kept, kept.size, distance * distance))
 
-proof fn covers_by_legs(points: [Point], track: [Point], kept: [Size], moved: [Point], reach: Int) {
-  require are_rising(kept, track.size), is_patched(moved, track, kept, points), reach >= 0
-  claim covers(reach, points, track, kept)
-    == (moves_are_near(points, track, kept, reach) and legs_are_near(moved, kept, reach))
+  prove every p: Point, a: Point, b: Point {
+    is_near(p, a, b, distance) == (scaled_square(p, a, b) <= distance * distance * scale(a, b))
+  } by {
+    near_by_square(p, a, b, distance)
+  }
 
-  prove every a: Point, b: Point { is_near(a, a, b, reach) and is_near(b, a, b, reach) } by {
-    ends_are_near(a, b, a, reach)
+  prove every a: Point, b: Point { is_near(a, a, b, distance) and is_near(b, a, b, distance) } by {
+    ends_are_near(a, b, a, distance)
   }
 
   prove every leg in 1..kept.size {
@@ -186,27 +163,10 @@ proof fn covers_by_legs(points: [Point], track: [Point], kept: [Size], moved: [P
   }
 }
 
-proof fn legs_stay_near(track: [Point], kept: [Size], reach: Int, more: Int) {
-  require are_rising(kept, track.size), 0 <= reach <= more, legs_are_near(track, kept, reach)
-  claim legs_are_near(track, kept, more)
-
-  // Both reaches come down to comparing squares.
-  legs_near_by_squares(track, kept, reach)
-  legs_near_by_squares(track, kept, more)
-}
-
 // A point that's near an end of a leg is near the leg.
-pub proof fn ends_are_near(a: Point, b: Point, p: Point, reach: Int) {
-  claim if are_near(p, a, reach) or are_near(p, b, reach) { is_near(p, a, b, reach) }
+pub proof fn ends_are_near(a: Point, b: Point, p: Point, distance: Int) {
+  claim if are_near(p, a, distance) or are_near(p, b, distance) { is_near(p, a, b, distance) }
 
-  prove is_near_spot(p, a, b, Fraction { part: 0, whole: 1 }, reach) == are_near(p, a, reach)
-  prove is_near_spot(p, a, b, Fraction { part: 1, whole: 1 }, reach) == are_near(p, b, reach)
-}
-
-// Where nothing has moved, the two meanings of a deviation agree.
-pub proof fn least_reach_covers(track: [Point], kept: [Size], reach: Size) {
-  require are_rising(kept, track.size), is_least_reach(track, kept, reach)
-  claim is_least_cover(reach, kept.map(at => track[at]), track, kept)
-
-  least_cover_is_the_larger(kept.map(at => track[at]), track, kept, track, 0, reach)
+  prove is_near_spot(p, a, b, Fraction { part: 0, whole: 1 }, distance) == are_near(p, a, distance)
+  prove is_near_spot(p, a, b, Fraction { part: 1, whole: 1 }, distance) == are_near(p, b, distance)
 }
