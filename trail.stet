@@ -124,22 +124,18 @@ export fn encode(track: [Point], stops: [Stop], limit: Size) -> Encoded fails En
   if misplaced_stop(stops, track.size) is some(index) { fail :misplaced_stop(index) }
 
   required = kept_indexes(track, stops, [])
-  bare = code_through(track, stops, required, none)
-  if bare.size > limit { fail :too_long(bare.size) }
+  needed = code_through(track, stops, required, none).size
+  if needed > limit { fail :too_long(needed) }
 
-  length = length_of(track)
-  kept = most_that_fit(track, stops, length, required, limit)
-  code = code_through(track, stops, kept, length)
-  proof codec.length_adds_its_size(route_through(track, stops, required), length)
-  proof codec.length_adds_its_size(route_through(track, stops, kept), length)
-  proof codec.length_adds_its_size(Route { points: track, stops }, length)
-
-  // If that's too long, the points take no more than the required ones. Those fit alone, so the
-  // hike can't be refused, and it's the length that has to go.
+  (kept, length) = what_to_send(track, stops, required, limit)
   encoded = Encoded {
-    code: if code.size <= limit { code } else { code_through(track, stops, kept, none) },
+    code: code_through(track, stops, kept, length),
     deviation: deviation(track, kept),
   }
+
+  // The claims compare these two routes without the length, and `what_to_send` does so with it.
+  proof codec.length_adds_its_size(route_through(track, stops, required), length_of(track))
+  proof codec.length_adds_its_size(Route { points: track, stops }, length_of(track))
 
   proof route_is_near(kept.map(at => track[at]), track, kept, encoded.deviation)
   proof whole_track_has_no_deviation(track, kept, encoded.deviation)
@@ -281,34 +277,47 @@ export fn decode(code: Str, max_points: Size) -> Route fails DecodeError {
   codec.read(code, max_points)
 }
 
-// Returns the indexes of the points to keep. They fit beside the length, or else they take no more
-// room than the required ones.
+// Returns the indexes of a link's points, and its length if it has one. This is the rule for tight
+// links: it says what gives way to what, once the required points are known to fit alone.
+fn what_to_send(
+  track: [Point],
+  stops: [Stop],
+  required: [Size],
+  limit: Size,
+) -> (List<Size>, Size?) {
+  proved require are_in_order(stops, track.size), keeps_required(track, stops, required)
+  claim keeps_required(track, stops, result.0)
+
+  length = length_of(track)
+  all: List<Size> = List.filled_by(track.size, at => at)
+  prove every stop in stops { all[stop.at] == stop.at }
+  whole_size = code_through(track, stops, all, length).size
+  if whole_size <= limit { return (all, length) }
+
+  // Laps may fold into less room than their stops alone take, and then only the length has to go.
+  // It adds as much to any route, so it doesn't change which of the two is shorter.
+  if whole_size <= code_through(track, stops, required, length).size { return (all, none) }
+
+  // Otherwise points give way to the length, and the length gives way to the required points.
+  kept = most_that_fit(track, stops, length, required, limit) else return (required, none)
+  (kept, length)
+}
+
+// Returns the indexes of the required points, and of as many others as fit beside the length. It's
+// none only if even the required ones don't.
 fn most_that_fit(
   track: [Point],
   stops: [Stop],
   length: Size?,
   required: [Size],
   limit: Size,
-) -> List<Size> {
+) -> List<Size>? {
   proved require are_in_order(stops, track.size), keeps_required(track, stops, required)
-  claim keeps_required(track, stops, result)
-
-  spec most = max(limit, code_through(track, stops, required, length).size)
-  claim code_through(track, stops, result, length).size <= most
-  claim codec.write(Route { points: track, stops, length }) returns _
-  claim code_through(track, stops, required, length) returns _
-  claim if codec.write(Route { points: track, stops, length }).size <= most {
-    route_through(track, stops, result, length) == Route { points: track, stops, length }
-      and route_through(track, stops, result, none) == Route { points: track, stops }
-      and every i, at in result { at == i }
+  claim if result is some(kept) {
+    keeps_required(track, stops, kept) and code_through(track, stops, kept, length).size <= limit
+  } else {
+    code_through(track, stops, required, length).size > limit
   }
-
-  all: List<Size> = List.filled_by(track.size, at => at)
-  prove every stop in stops { all[stop.at] == stop.at }
-
-  // A length adds as much to any route, so it doesn't change which of two is shorter.
-  room = max(limit, code_through(track, stops, required, length).size)
-  if code_through(track, stops, all, length).size <= room { return all }
 
   // Keeping every visit to a place lets retraced stretches fold. But where a hiker has milled
   // about, those visits can crowd out the rest of the hike, so the other way is tried too.
@@ -317,7 +326,11 @@ fn most_that_fit(
     best_cut(track, stops, length, required, limit, rank(track, stops, :by_place, max_groups))
   by_visit =
     best_cut(track, stops, length, required, limit, rank(track, stops, :by_visit, max_groups))
-  if deviation(track, by_visit) < deviation(track, by_place) { by_visit } else { by_place }
+  best = if deviation(track, by_visit) < deviation(track, by_place) { by_visit } else { by_place }
+
+  // Where no cut fits, `best_cut` falls back on the required points without trying them.
+  if best == required and code_through(track, stops, required, length).size > limit { return none }
+  best
 }
 
 // A route with stand-ins, before it's written.
