@@ -2,16 +2,17 @@
 
 import ./src/codec
 import ./src/errors { DecodeError, EncodeError }
-import ./src/geometry {
-  deviation, deviation_from, ends_are_near, is_cover, is_least_cover, is_near,
-}
+import ./src/geometry { deviation, ends_are_near, is_cover, is_least_cover, is_near_route }
 import ./src/length { is_length_of, length_of }
-import ./src/merging { Merging, has_stand_ins, rank_passes }
-import ./src/ranking { Ranking, most_places, rank }
 import ./src/route {
   Point, Route, Stop, are_in_order, are_rising, is_first_misplaced, misplaced_stop, stops_size,
 }
-import ./src/thinning { has_required, keeps_required, kept_indexes, route_through, stands_for }
+import ./src/search { Draft, draft_with_stand_ins, most_that_fit }
+import ./src/thinning {
+  code_through, has_required, keeps_required, kept_indexes, route_through, stands_for,
+}
+
+part src/proofs/trail
 
 pub data Encoded {
   // ASCII letters and digits, and no more of them than the limit.
@@ -127,15 +128,11 @@ export fn encode(track: [Point], stops: [Stop], limit: Size) -> Encoded fails En
   needed = code_through(track, stops, required, none).size
   if needed > limit { fail :too_long(needed) }
 
-  (kept, length) = what_to_send(track, stops, required, limit)
+  Contents { kept, length } = what_to_send(track, stops, length_of(track), required, limit)
   encoded = Encoded {
     code: code_through(track, stops, kept, length),
     deviation: deviation(track, kept),
   }
-
-  // The claims compare these two routes without the length, and `what_to_send` does so with it.
-  proof codec.length_adds_its_size(route_through(track, stops, required), length_of(track))
-  proof codec.length_adds_its_size(Route { points: track, stops }, length_of(track))
 
   proof route_is_near(kept.map(at => track[at]), track, kept, encoded.deviation)
   proof whole_track_has_no_deviation(track, kept, encoded.deviation)
@@ -244,6 +241,8 @@ export fn encode_recorded(track: [Point], stops: [Stop], limit: Size, tolerance:
   length = length_of(track)
   by_pass = draft_with_stand_ins(track, stops, length, :by_pass, limit, tolerance)
   by_leg = draft_with_stand_ins(track, stops, length, :by_leg, limit, tolerance)
+
+  // On a tie, merging by pass wins.
   draft = if by_leg.deviation < by_pass.deviation { by_leg } else { by_pass }
   Draft { moved, kept, .. } = draft
   merged = Encoded { code: code_through(moved, stops, kept, length), deviation: draft.deviation }
@@ -277,161 +276,58 @@ export fn decode(code: Str, max_points: Size) -> Route fails DecodeError {
   codec.read(code, max_points)
 }
 
-// Returns the indexes of a link's points, and its length if it has one. This is the rule for tight
-// links: it says what gives way to what, once the required points are known to fit alone.
+// What a link holds: the track's points at the indexes `kept`, and perhaps its length.
+type Contents { kept: List<Size>, length: Size? }
+
+// The rule for tight links, which says what gives way to what.
 fn what_to_send(
   track: [Point],
   stops: [Stop],
+  length: Size?,
   required: [Size],
   limit: Size,
-) -> (List<Size>, Size?) {
+) -> Contents {
   proved require are_in_order(stops, track.size), keeps_required(track, stops, required)
-  claim keeps_required(track, stops, result.0)
+  claim keeps_required(track, stops, result.kept)
 
-  length = length_of(track)
+  // It fits, if the required points fit alone.
+  claim if code_through(track, stops, required, none) returns bare
+      and bare.size <= limit
+      and code_through(track, stops, result.kept, result.length) returns code {
+    code.size <= limit
+  }
+
+  // The length goes only if the required points leave no room for it.
+  claim result.length == length
+    or (result.length is none and code_through(track, stops, required, length).size > limit)
+
+  // A track is kept whole if it fits, or if it takes no more than its required points do.
+  spec whole = Route { points: track, stops, length }
+  spec sent = route_through(track, stops, result.kept, result.length)
+  spec keeps_all = every i, at in result.kept { at == i }
+  claim if codec.write(whole).size <= limit { keeps_all and sent == whole }
+  claim if codec.write(Route { points: track, stops }) returns code
+      and code.size <= code_through(track, stops, required, none).size {
+    keeps_all and (codec.write(whole).size <= limit or sent == Route { points: track, stops })
+  }
+
   all: List<Size> = List.filled_by(track.size, at => at)
   prove every stop in stops { all[stop.at] == stop.at }
+  prove route_through(track, stops, all, length) == Route { points: track, stops, length }
+  prove route_through(track, stops, all, none) == Route { points: track, stops }
   whole_size = code_through(track, stops, all, length).size
-  if whole_size <= limit { return (all, length) }
+  if whole_size <= limit { return Contents { kept: all, length } }
 
   // Laps may fold into less room than their stops alone take, and then only the length has to go.
   // It adds as much to any route, so it doesn't change which of the two is shorter.
-  if whole_size <= code_through(track, stops, required, length).size { return (all, none) }
+  required_size = code_through(track, stops, required, length).size
+  proof codec.length_adds_its_size(route_through(track, stops, required), length)
+  proof codec.length_adds_its_size(Route { points: track, stops }, length)
+  if whole_size <= required_size { return Contents { kept: all, length: none } }
 
   // Otherwise points give way to the length, and the length gives way to the required points.
-  kept = most_that_fit(track, stops, length, required, limit) else return (required, none)
-  (kept, length)
-}
-
-// Returns the indexes of the required points, and of as many others as fit beside the length. It's
-// none only if even the required ones don't.
-fn most_that_fit(
-  track: [Point],
-  stops: [Stop],
-  length: Size?,
-  required: [Size],
-  limit: Size,
-) -> List<Size>? {
-  proved require are_in_order(stops, track.size), keeps_required(track, stops, required)
-  claim if result is some(kept) {
-    keeps_required(track, stops, kept) and code_through(track, stops, kept, length).size <= limit
-  } else {
-    code_through(track, stops, required, length).size > limit
+  match most_that_fit(track, stops, length, required, limit) {
+    some(kept) => Contents { kept, length }
+    none => Contents { kept: required, length: none }
   }
-
-  // Keeping every visit to a place lets retraced stretches fold. But where a hiker has milled
-  // about, those visits can crowd out the rest of the hike, so the other way is tried too.
-  max_groups = most_places(limit)
-  by_place =
-    best_cut(track, stops, length, required, limit, rank(track, stops, :by_place, max_groups))
-  by_visit =
-    best_cut(track, stops, length, required, limit, rank(track, stops, :by_visit, max_groups))
-  best = if deviation(track, by_visit) < deviation(track, by_place) { by_visit } else { by_place }
-
-  // Where no cut fits, `best_cut` falls back on the required points without trying them.
-  if best == required and code_through(track, stops, required, length).size > limit { return none }
-  best
-}
-
-// A route with stand-ins, before it's written.
-type Draft {
-  // The track, with some points moved to their stand-ins.
-  moved: List<Point>,
-  // The indexes of the route's points.
-  kept: List<Size>,
-  deviation: Size,
-}
-
-// Merges a track's passes, and keeps as many points as fit beside the length.
-fn draft_with_stand_ins(
-  track: [Point],
-  stops: [Stop],
-  length: Size?,
-  merging: Merging,
-  limit: Size,
-  tolerance: Size,
-) -> Draft {
-  proved require track.size > 0, are_in_order(stops, track.size)
-  claim never panics
-  claim terminates
-  claim has_stand_ins(result.moved, track, tolerance) and keeps_required(track, stops, result.kept)
-  claim every at in kept_indexes(track, stops, []) { result.moved[at] == track[at] }
-  claim is_least_cover(
-    result.kept.map(at => result.moved[at]),
-    track,
-    result.kept,
-    result.deviation,
-  )
-
-  (ranking, moved) = rank_passes(track, stops, merging, limit, tolerance)
-  kept = best_cut(moved, stops, length, kept_indexes(track, stops, []), limit, ranking)
-  Draft { moved, kept, deviation: deviation_from(kept.map(at => moved[at]), track, kept) }
-}
-
-// Returns the required points, and as many of the highest ranked as fit beside the length.
-fn best_cut(
-  track: [Point],
-  stops: [Stop],
-  length: Size?,
-  required: [Size],
-  limit: Size,
-  ranking: Ranking,
-) -> List<Size> {
-  proved require are_in_order(stops, track.size), keeps_required(track, stops, required)
-  proved require ranking.is_of(track.size)
-  claim keeps_required(track, stops, result)
-  claim result == required or code_through(track, stops, result, length).size <= limit
-
-  // A binary search. An added point can shorten a code by completing a retrace, so this may miss a
-  // later cut that fits, but it only returns one that it has tried. It spans as many cuts as the
-  // track could have, however few were ranked. That way every limit tries them in the same order,
-  // and a larger limit never ends at an earlier cut.
-  var best = copy required, low = 0, high = track.size
-  while low < high {
-    middle = (low + high) / 2
-    cut = ranking.cuts.get(middle) else {
-      high = middle
-      continue
-    }
-
-    kept = kept_indexes(track, stops, ranking.order[..cut])
-    if code_through(track, stops, kept, length).size <= limit {
-      best = kept
-      low = middle + 1
-    } else {
-      high = middle
-    }
-  }
-
-  best
-}
-
-fn code_through(track: [Point], stops: [Stop], kept: [Size], length: Size?) -> Text {
-  proved require are_in_order(stops, track.size), keeps_required(track, stops, kept)
-
-  codec.write(route_through(track, stops, kept, length))
-}
-
-// Whether a point is within `distance` of one of a route's legs, or of its start if it has no legs.
-spec fn is_near_route(point: Point, route: [Point], distance: Int) -> Bool {
-  any i in 0..route.size { is_near(point, route[max(i - 1, 0)], route[i], distance) }
-}
-
-proof fn route_is_near(route: [Point], track: [Point], kept: [Size], distance: Size) {
-  require keeps_required(track, [], kept),
-    route.size == kept.size,
-    is_cover(route, track, kept, distance)
-  claim every point in track { is_near_route(point, route, distance) }
-  claim kept.size <= track.size
-
-  prove every at, point in track { is_near_route(point, route, distance) } by {
-    leg = kept.find_where(index => index >= at) else 0
-    ends_are_near(route[max(leg - 1, 0)], route[leg], point, distance)
-  }
-}
-
-proof fn whole_track_has_no_deviation(track: [Point], kept: [Size], distance: Size) {
-  require are_rising(kept, track.size)
-  require is_least_cover(kept.map(at => track[at]), track, kept, distance)
-  claim if (every i, at in kept { at == i }) { distance == 0 }
 }

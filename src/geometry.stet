@@ -23,6 +23,11 @@ pub spec fn is_near_spot(p: Point, a: Point, b: Point, along: Fraction, distance
     and dx * dx + dy * dy <= distance * distance * along.whole * along.whole
 }
 
+// Whether a point is within `distance` of one of a route's legs, or of its start if it has no legs.
+pub spec fn is_near_route(point: Point, route: [Point], distance: Int) -> Bool {
+  any i in 0..route.size { is_near(point, route[max(i - 1, 0)], route[i], distance) }
+}
+
 // Whether two points are within `distance` of each other.
 pub spec fn are_near(a: Point, b: Point, distance: Int) -> Bool {
   distance >= 0 and (a.x - b.x) * (a.x - b.x) + (a.y - b.y) * (a.y - b.y) <= distance * distance

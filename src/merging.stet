@@ -3,13 +3,12 @@
 // Points are taken in the same order as in ranking.stet. But each brings in a point from every
 // other pass by its place, and all of that group are moved to one stand-in.
 
-import ./codec
 import ./geometry { Square, are_near, is_within, square_between, worst_square }
 import ./passes { Bounds, Pass, are_inside, block_bounds, middle_pass, passes_by }
 import ./ranking { Ranking, most_places }
 import ./route { Point, Stop, are_in_order, are_rising }
 import ./sketch { Leg, Sketch }
-import ./thinning { kept_indexes, route_through }
+import ./thinning { code_through, kept_indexes }
 
 // Which of the passes by a stand-in are moved to it.
 pub type Merging =
@@ -321,5 +320,5 @@ fn Merger.code_size(self, stops: [Stop]) -> Size {
   proved require @moved.size > 0, are_in_order(stops, @moved.size)
   proved require every at in @order { at < @moved.size }
 
-  codec.write(route_through(@moved, stops, kept_indexes(@moved, stops, @order))).size
+  code_through(@moved, stops, kept_indexes(@moved, stops, @order), none).size
 }

@@ -1,5 +1,6 @@
 // Makes a route from some of a track's points. The required ones stay, whatever else is chosen.
 
+import ./codec
 import ./geometry { are_near }
 import ./route { Point, Route, Stop, are_in_order, are_rising }
 
@@ -103,4 +104,11 @@ pub fn route_through(track: [Point], stops: [Stop], kept: [Size], length: Size? 
     }),
     length,
   }
+}
+
+// The code of the route through the points at the indexes `kept`.
+pub fn code_through(track: [Point], stops: [Stop], kept: [Size], length: Size?) -> Text {
+  proved require are_in_order(stops, track.size), keeps_required(track, stops, kept)
+
+  codec.write(route_through(track, stops, kept, length))
 }
