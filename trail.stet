@@ -3,7 +3,7 @@
 import ./src/codec
 import ./src/errors { DecodeError, EncodeError }
 import ./src/geometry { deviation, ends_are_near, is_cover, is_least_cover, is_near_route }
-import ./src/length { is_length_of, length_of }
+import ./src/length { is_length_of, length_of, max_points_for_accuracy, max_points_for_sure_length }
 import ./src/route {
   Point, Route, Stop, are_in_order, are_rising, is_first_misplaced, misplaced_stop, stops_size,
 }
@@ -69,12 +69,12 @@ export fn encode(track: [Point], stops: [Stop], limit: Size) -> Encoded fails En
   }
 
   // **A length is that of the whole track.**
-  claim if succeeds and track.size <= 42_000_000 {
+  claim if succeeds and track.size <= max_points_for_accuracy {
     if decode(result.code, track.size).length is some(length) { is_length_of(length, track) }
   }
 
   // **There's a length if the start, the finish and the stops leave room for it.**
-  claim if succeeds and track.size <= 25_000_000 {
+  claim if succeeds and track.size <= max_points_for_sure_length {
     required = kept_indexes(track, stops, [])
     if code_through(track, stops, required, length_of(track)).size <= limit {
       decode(result.code, track.size).length is not none
@@ -196,12 +196,12 @@ export fn encode_recorded(track: [Point], stops: [Stop], limit: Size, tolerance:
   }
 
   // **A length is that of the whole track.**
-  claim if succeeds and track.size <= 42_000_000 {
+  claim if succeeds and track.size <= max_points_for_accuracy {
     if decode(result.code, track.size).length is some(length) { is_length_of(length, track) }
   }
 
   // **There's a length if the start, the finish and the stops leave room for it.**
-  claim if succeeds and track.size <= 25_000_000 {
+  claim if succeeds and track.size <= max_points_for_sure_length {
     required = kept_indexes(track, stops, [])
     if code_through(track, stops, required, length_of(track)).size <= limit {
       decode(result.code, track.size).length is not none

@@ -40,6 +40,8 @@ pub fn read(code: Str, max_points: Size) -> Route {
   claim terminates
   claim if succeeds { result.is_sound() and result.points.size <= max_points }
   claim if succeeds { stops_size(result.stops) <= 4 * code.size }
+
+  // A code begins with its version, and b spells version 1, which has no length.
   claim if succeeds and code.starts_with("b") { result.length is none }
 
   outline = layout.read(digits.read(code))

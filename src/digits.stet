@@ -82,13 +82,21 @@ fn write_leading(edit bytes: List<u8>, leading: Size) {
   }
 }
 
+// A text's first number, if that takes just one character.
+spec fn short_first_number(text: [u8]) -> Int? {
+  digit = try digit_of(try text.first())
+  if digit < base { digit } else { none }
+}
+
 pub fn read(text: [u8]) -> List<Size> {
   claim never panics
   claim terminates
   claim if succeeds { result.size <= text.size }
-  claim if succeeds and text.first() == 'b' { result.first() == 1 }
   claim if scan(text) is some(done) and done.leading == 0 { succeeds and result == done.numbers }
   claim if scan(text) is some(done) and done.leading > 0 { fails :cut_short }
+
+  // This lets a caller tell a small first number from the text's first character alone.
+  claim if succeeds and short_first_number(text) is some(number) { result.first() == number }
 
   var numbers = List<Size>(), leading: Size = 0
   for at, byte in text {
@@ -96,7 +104,7 @@ pub fn read(text: [u8]) -> List<Size> {
 
     // This bounds the list on the way to a refusal too.
     invariant numbers.size <= at
-    invariant if at > 0 and text[0] == 'b' { numbers.first() == 1 }
+    invariant if at > 0 and short_first_number(text) is some(number) { numbers.first() == number }
 
     digit = digit_of(byte) else fail DecodeError.bad_character(at)
     if digit < base {

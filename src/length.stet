@@ -3,12 +3,19 @@
 import ./geometry { Square, square_between }
 import ./route { Point }
 
-// Distances are added up in this many parts of a unit. Each loses less than one part, so 42 million
-// of them lose less than a hundredth of a unit. With more parts, a square wouldn't fit in an i128.
+// Distances are added up in this many parts of a unit. With more, a square wouldn't fit in an i128.
 const parts_per_unit = 1 << 32
 
 // The grid's diagonal, rounded up.
 const longest_leg = 2_828_427_125
+
+// A length is promised to be within 0.51 for up to this many points. Rounding takes 0.5 of that.
+// Each leg loses less than one part, so this many lose less than the hundredth that's left.
+pub const max_points_for_accuracy = 42_000_000
+
+// A track of up to this many points is sure to have a length that a code can hold. Even if each leg
+// is the grid's diagonal, their sum is under 2^56, the largest Size.
+pub const max_points_for_sure_length = 25_000_000
 
 // Whether `length` is within 0.51 of the sum of the distances between neighboring points. Those
 // needn't be fractions, so this asks for fractions on both sides of each. It's the meaning of
@@ -33,12 +40,14 @@ spec fn is_scaled_distance(leg: Int, a: Point, b: Point, scale: Int) -> Bool {
 }
 
 // The sum of the distances between neighboring points, rounded to the nearest whole number. It's
-// none if that's more than a code can hold, which takes over 25 million points.
+// none if that's more than a code can hold.
 pub fn length_of(track: [Point]) -> Size? {
   claim never panics
   claim terminates
-  claim if track.size <= 25_000_000 { result is not none }
-  claim if track.size <= 42_000_000 and result is some(length) { is_length_of(length, track) }
+  claim if track.size <= max_points_for_sure_length { result is not none }
+  claim if track.size <= max_points_for_accuracy and result is some(length) {
+    is_length_of(length, track)
+  }
 
   var parts: i128 = 0
   spec var legs = List<i128>()
@@ -54,7 +63,10 @@ pub fn length_of(track: [Point]) -> Size? {
   length = (parts + parts_per_unit / 2) / parts_per_unit
 
   // These are the fractions that the claim says exist.
-  prove if track.size <= 42_000_000 { is_length_by(length, track, legs, parts_per_unit) }
+  prove if track.size <= max_points_for_accuracy {
+    is_length_by(length, track, legs, parts_per_unit)
+  }
+
   Size.of(length)
 }
 

@@ -25,7 +25,8 @@ proof fn spelling_size(numbers: [Size]) {
 // What `read` holds partway through a text.
 spec data Scan { numbers: List<Size>, leading: Int }
 
-// This is none if the text has a bad character or too large a number.
+// This is none if the text has a bad character, or a number that's too large for a Size, since
+// `read` refuses both.
 spec fn scan(text: [u8]) -> Scan? {
   claim if result is some(done) { done.leading >= 0 }
 
@@ -34,17 +35,17 @@ spec fn scan(text: [u8]) -> Scan? {
   digit = try digit_of(byte)
   if digit < base {
     number = before.leading * base + digit
-    if number > 1 << 56 { return none }
+    if number > Size.largest() { return none }
     Scan { numbers: before.numbers + [number], leading: 0 }
   } else {
     leading = before.leading * base + digit - base + 1
-    if leading > 1 << 56 { return none }
+    if leading > Size.largest() { return none }
     Scan { numbers: before.numbers, leading }
   }
 }
 
 proof fn leading_scans(text: [u8], numbers: [Size], leading: Int) {
-  require scan(text) == Scan { numbers, leading: 0 }, 0 <= leading <= 1 << 56
+  require scan(text) == Scan { numbers, leading: 0 }, 0 <= leading <= Size.largest()
   claim scan(text + leading_spelling(leading)) == Scan { numbers, leading }
 
   if leading > 0 { leading_scans(text, numbers, (leading - 1) / base) }
