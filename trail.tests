@@ -1,7 +1,9 @@
 import random
 import ./src/digits
 import ./src/geometry { farthest }
-import ./src/helpers { Place, distance_to_leg, float_error, is_length, path, recorded_tour, tour }
+import ./src/helpers {
+  Place, StopCount, distance_to_leg, drawn_stops, float_error, is_length, path, recorded_tour, tour,
+}
 
 const walk = path([(0, 0), (10, 0), (10, 5)])
 const lake = [Stop { at: 1, name: "lake" }]
@@ -58,7 +60,7 @@ test "a track that folds shorter than its required points is still refused if th
   expect decode(code, 6) == Route { points: shuttle, stops: huts, length: 4_500 }
 }
 
-test "such a track is kept whole, even with no room for its length" {
+test "a track that folds shorter than its required points is kept whole, even without its length" {
   (limit, length): (Size, Size?) = each((23, none), (24, none), (25, 4_500))
   encoded = encode(shuttle, huts, limit)
   expect decode(encoded.code, 6) == Route { points: shuttle, stops: huts, length }
@@ -92,7 +94,7 @@ test "a short code can't ask for more points than the caller allows" {
   expect decode(bomb, 1_000_000) fails :too_many_points(1_000_000)
 }
 
-test "the limit is exact" {
+test "a hike is accepted at the limit that it needs, and refused below that" {
   expect encode(walk, lake, 15).code.size == 15
   expect encode(walk, lake, each(0, 14)) fails :too_long(15)
 }
@@ -116,22 +118,22 @@ test "a code that was cut anywhere is refused" {
   for size in 0..code.size { expect decode(code[..size], 99) fails :cut_short }
 }
 
-const ridge = path([(0, 0), (100, 240), (200, 400), (300, 290), (400, 0)])
+const peak = path([(0, 0), (100, 240), (200, 400), (300, 290), (400, 0)])
 
 test "points go in order of importance as the limit shrinks" {
   (limit, kept, worst): (Size, List<Size>, Size) =
     each((23, [0, 1, 2, 3, 4], 0), (22, [0, 2, 3, 4], 18), (18, [0, 2, 4], 41), (14, [0, 4], 400))
-  encoded = encode(ridge, [], limit)
-  expect decode(encoded.code, 9).points == kept.map(at => ridge[at])
+  encoded = encode(peak, [], limit)
+  expect decode(encoded.code, 9).points == kept.map(at => peak[at])
   expect encoded.deviation == worst
   expect decode(encoded.code, 9).length == 904
 }
 
 test "a small hike comes back with its length" {
   stops = [Stop { at: 2, name: "summit" }]
-  encoded = encode(ridge, stops, 100)
+  encoded = encode(peak, stops, 100)
   expect encoded.deviation == 0
-  expect decode(encoded.code, 5) == Route { points: ridge, stops, length: 904 }
+  expect decode(encoded.code, 5) == Route { points: peak, stops, length: 904 }
 }
 
 test "a length is rounded once" {
@@ -180,8 +182,8 @@ test "a track that takes more than its required points gives way to the length, 
 }
 
 test "a stop outlasts a point that matters more to the shape" {
-  route = decode(encode(ridge, [Stop { at: 1, name: "hut" }], 20).code, 9)
-  expect route.points == [ridge[0], ridge[1], ridge[4]]
+  route = decode(encode(peak, [Stop { at: 1, name: "hut" }], 20).code, 9)
+  expect route.points == [peak[0], peak[1], peak[4]]
   expect route.stops == [Stop { at: 1, name: "hut" }]
 }
 
@@ -203,7 +205,7 @@ test "milling about between the stops doesn't crowd out the hike" {
     name: "car",
   })
 
-  track = car_park + ridge[1..]
+  track = car_park + peak[1..]
   expect encode(track, stops.sorted_by(stop => stop.at), 70).deviation <= 2
 }
 
@@ -225,7 +227,7 @@ test "a long track's deviation is the model's worst distance, rounded up" {
 }
 
 test "a stop on the way back is decoded on the way back" {
-  there_and_back = ridge + ridge[..4].reversed()
+  there_and_back = peak + peak[..4].reversed()
   route = decode(encode(there_and_back, [Stop { at: 6, name: "top" }], 28).code, 9)
   expect route.points == [0, 2, 3, 4, 5, 6, 8].map(at => there_and_back[at])
   expect route.stops == [Stop { at: 5, name: "top" }]
@@ -282,7 +284,7 @@ fn expect_promises(track: [Point], stop_picks: [u8], limit: Size) {
   }
 }
 
-test "any track keeps the promises" (
+test "any track keeps the spec's promises" (
   first: Point,
   others: List<Point>,
   picks: List<u8>,
@@ -293,7 +295,11 @@ test "any track keeps the promises" (
 
 type TightLimit = Int where 10 <= it <= 70
 
-test "so does one that crosses itself" (places: List<Place>, picks: List<u8>, limit: TightLimit) {
+test "a track that crosses itself keeps the spec's promises" (
+  places: List<Place>,
+  picks: List<u8>,
+  limit: TightLimit,
+) {
   expect_promises(tour([0] + places), picks, limit)
 }
 
@@ -352,16 +358,13 @@ test "one more character doesn't spoil a route that only fits by folding" {
   expect encode(track, [], 23).deviation <= encode(track, [], 22).deviation
 }
 
-type StopCount = Int where 0 <= it <= 2
-
 // These tracks keep coming back to a place, so an added point may shorten a code or spoil a route.
 test "more room never gives a worse route" (seed: u64, stop_count: StopCount) {
   set_time_limit(120s)
   var rng = random.new(seed)
   for _ in 0..5 {
     track = tour(List.filled_by(40, _ => rng.below(6)))
-    indexes = List.filled_by(stop_count, _ => rng.below(track.size)).sorted()
-    stops = indexes.map(at => Stop { at, name: "" })
+    stops = drawn_stops(edit rng, track, stop_count)
     var least = Int.max_value()
     for limit in 0..74 {
       encoded = encode(track, stops, limit) catch :too_long(_) { continue }
@@ -377,8 +380,7 @@ test "more room never takes the length away, and a short track is always whole" 
   var rng = random.new(seed)
   lap = recorded_tour(edit rng, 2 + rng.below(2), 8)
   track = List.filled_by(6 + rng.below(6), at => lap[at % lap.size])
-  indexes = List.filled_by(2 + rng.below(3), _ => rng.below(track.size)).sorted()
-  stops = indexes.map(at => Stop { at, name: "" })
+  stops = drawn_stops(edit rng, track, 2 + rng.below(3))
   whole = Route { points: track, stops }
   needed = codec.write(required_route(track, stops)).size
   tolerance = each(0, 15)

@@ -7,6 +7,12 @@ pub fn path(pairs: [(Coordinate, Coordinate)]) -> List<Point> {
 
 pub fn stops_at(indexes: [Size]) -> List<Stop> { indexes.map(at => Stop { at, name: "stop {at}" }) }
 
+pub type StopCount = Int where 0 <= it <= 3
+
+pub fn drawn_stops(edit rng: random.Rng, track: [Point], count: Size) -> List<Stop> {
+  List.filled_by(count, _ => rng.below(track.size)).sorted().map(at => Stop { at, name: "" })
+}
+
 // With so few places, a generated track often retraces itself.
 pub type Place = Int where 0 <= it < 6
 

@@ -1,18 +1,18 @@
 import ./geometry { deviation }
 import ./helpers { Place, path, stops_at, tour }
 
-const ridge = path([(0, 0), (10, 24), (20, 40), (30, 29), (40, 0), (50, 0), (60, 0)])
+const hill_then_flat = path([(0, 0), (10, 24), (20, 40), (30, 29), (40, 0), (50, 0), (60, 0)])
 
 test "bigger bends come first, and a point that's in line is left out" {
-  expect rank(ridge, [], :by_place, 9).order == [2, 4, 3, 1]
+  expect rank(hill_then_flat, [], :by_place, 9).order == [2, 4, 3, 1]
 }
 
 test "bends are measured from the required points" {
-  expect rank(ridge, stops_at([2, 4]), :by_place, 9).order == [3, 1]
+  expect rank(hill_then_flat, stops_at([2, 4]), :by_place, 9).order == [3, 1]
 }
 
 test "the last cut has no more places than were asked for" {
-  expect rank(ridge, [], :by_place, 2).cuts == [0, 1, 2]
+  expect rank(hill_then_flat, [], :by_place, 2).cuts == [0, 1, 2]
 }
 
 test "the way back is ranked with the way out" {

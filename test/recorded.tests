@@ -2,15 +2,21 @@
 
 import math { pi, tau }
 import random
-import ../src/helpers { distance_to_leg, float_error, is_length, path, recorded_tour }
+import ../src/helpers {
+  StopCount, distance_to_leg, drawn_stops, float_error, is_length, path, recorded_tour,
+}
 import ../src/route { Point, Route, Stop }
 import ../trail { Encoded, decode, encode, encode_recorded }
 
-fn ridge(x: Int, raised: Int) -> Point { Point { x, y: 2 * min(x % 200, 200 - x % 200) + raised } }
+fn sawtooth_point(x: Int, raised: Int) -> Point {
+  Point { x, y: 2 * min(x % 200, 200 - x % 200) + raised }
+}
 
-const way_out = List.filled_by(401, i => ridge(5 * i, 0))
+const way_out = List.filled_by(401, i => sawtooth_point(5 * i, 0))
 
-fn way_back(raised: Int) -> List<Point> { List.filled_by(500, i => ridge(1998 - 4 * i, raised)) }
+fn way_back(raised: Int) -> List<Point> {
+  List.filled_by(500, i => sawtooth_point(1998 - 4 * i, raised))
+}
 
 const out_and_back = way_out + way_back(3)
 
@@ -40,7 +46,7 @@ fn folded(track: [Point], stops: [Stop], limit: Size, tolerance: Size, without: 
   route
 }
 
-test "out and back" {
+test "a recorded way back folds onto the way out" {
   expect out_and_back.size == 901
   route = folded(out_and_back, [], 120, 10, without: 168)
   expect route.points.any(point => point.x >= 1990)
@@ -54,7 +60,7 @@ test "the length is the same at any limit or tolerance" {
   expect decode(encode_recorded(out_and_back, [], limit, 10).code, 901).length == 8849
 }
 
-test "a stop on the way back" {
+test "a recorded way back folds, and a stop on it stays where it was" {
   stops = [Stop { at: 400, name: "top" }, Stop { at: 638, name: "spring" }]
   route = folded(out_and_back, stops, 150, 10, without: 159)
   expect route.stops.map(stop => (stop.name, route.points[stop.at]))
@@ -63,14 +69,14 @@ test "a stop on the way back" {
   expect encode_recorded(out_and_back, stops, 31, each(0, 10, 1 << 56)) fails :too_long(32)
 }
 
-test "a lollipop" {
+test "a recorded way back folds, though a loop comes before it" {
   top = walk_through(path([(2000, 0), (2500, 0), (2500, -400), (2000, -400), (2000, 0)]))
   track = way_out + top + way_back(3)
   expect track.size == 1_081
   _ = folded(track, [], 140, 10, without: 159)
 }
 
-test "five laps" {
+test "five laps that drift apart fold, and none is lost" {
   corners = path([(0, 0), (600, 0), (600, 200), (300, 200), (300, 500), (0, 500), (0, 10)])
   lap = [corners[0]] + walk_through(corners)
   expect lap.size == 220
@@ -80,7 +86,7 @@ test "five laps" {
   expect route.points.last() == Point { x: 4, y: 14 }
 }
 
-test "the far bank" {
+test "a river's two banks are merged only if the tolerance spans them" {
   far_bank = way_back(40)
   track = way_out + far_bank
   points = decode(encode_recorded(track, [], 120, 10).code, track.size).points
@@ -118,10 +124,6 @@ test "of two equally good folds, the one by pass is chosen" {
 
   points = path([(0, 0), (1000, 0), (0, 0), (1000, 0), (0, 500)])
   expect decode(encoded.code, 5) == Route { points, stops: [], length: 4118 }
-}
-
-fn drawn_stops(edit rng: random.Rng, track: [Point], count: Size) -> List<Stop> {
-  List.filled_by(count, _ => rng.below(track.size)).sorted().map(at => Stop { at, name: "" })
 }
 
 // Records a walk round a loop of about 2,500, from each of these parts of a lap to the next. Each
@@ -268,8 +270,10 @@ test "more room never gives a worse route for laps that cross themselves" {
 
 fn distance(a: Point, b: Point) -> F64 { distance_to_leg(a, b, b) }
 
-// A slow model of the ticket's rules. It tries every way for the route's points to stand for the
-// track's, and returns the least deviation of those that are allowed, or infinity if none is.
+// A slow model of stand-ins. Each is one of the track's points, within the tolerance of the one
+// that it replaces, and the start, the finish and the stops have none. This tries every way for the
+// route's points to stand for the track's, in order, and returns the least deviation of those that
+// are allowed, or infinity if none is.
 fn least_deviation(route: Route, track: [Point], stops: [Stop], tolerance: Size) -> F64 {
   // For each point of the track, the least deviation so far if the route's latest stands for it.
   var least = List.filled(track.size, F64.infinity())
@@ -298,8 +302,6 @@ fn least_deviation(route: Route, track: [Point], stops: [Stop], tolerance: Size)
 
   least[track.size - 1]
 }
-
-type StopCount = Int where 0 <= it <= 3
 
 test "at every limit, a tolerance keeps the promises and never does harm" (
   seed: u64,
