@@ -7,7 +7,7 @@ import ../src/helpers {
 }
 import ../src/length { length_of }
 import ../src/route { Point, Route, Stop }
-import ../trail { decode, encode, encode_recorded }
+import ../trail { Encoded, decode, encode, encode_recorded }
 
 // The required points alone, as a track of their own.
 fn required_route(track: [Point], stops: [Stop]) -> Route {
@@ -79,6 +79,18 @@ test "a track that crosses itself keeps the spec's promises" (
   expect_promises(tour([0] + places), picks, limit)
 }
 
+// Checks a track's answers at rising limits. None has a larger deviation than the one before, or
+// lacks a length that the one before had.
+pub fn expect_more_room_is_no_worse(track: [Point], answers: [Encoded]) {
+  var least = Int.max_value(), had_length = false
+  for encoded in answers {
+    has_length = decode(encoded.code, track.size).length is not none
+    expect encoded.deviation <= least
+    expect has_length or not had_length
+    (least, had_length) = (encoded.deviation, has_length)
+  }
+}
+
 test "one more character doesn't spoil a route that has lost a loop" {
   track = tour([3, 0, 4, 3, 1, 3, 5])
   expect encode(track, [], 29).deviation == 553
@@ -97,12 +109,13 @@ test "more room never gives a worse route" (seed: u64, stop_count: StopCount) {
   for _ in 0..5 {
     track = tour(List.filled_by(40, _ => rng.below(6)))
     stops = drawn_stops(edit rng, track, stop_count)
-    var least = Int.max_value()
+    var answers = List<Encoded>()
     for limit in 0..74 {
       encoded = encode(track, stops, limit) catch :too_long(_) { continue }
-      expect encoded.deviation <= least
-      least = encoded.deviation
+      answers.push(encoded)
     }
+
+    expect_more_room_is_no_worse(track, answers)
   }
 }
 
@@ -117,17 +130,14 @@ test "more room never takes the length away, and a short track is always whole" 
   needed = codec.write(required_route(track, stops)).size
   tolerance = each(0, 15)
 
-  var least = Int.max_value(), had_length = false
-  for limit in needed..needed + 30 {
-    encoded = encode_recorded(track, stops, limit, tolerance)
-    route = decode(encoded.code, track.size)
-    expect encoded.deviation <= least
-    expect route.length is not none or not had_length
-    (least, had_length) = (encoded.deviation, route.length is not none)
+  answers = List.filled_by(30, spare => encode_recorded(track, stops, needed + spare, tolerance))
+  expect_more_room_is_no_worse(track, answers)
 
-    if codec.write(whole).size <= needed {
-      expect route.points == track and encoded.deviation == 0
-      expect had_length == (codec.write(Route { ..whole, length: length_of(track) }).size <= limit)
-    }
+  if codec.write(whole).size > needed { return }
+  size_with_length = codec.write(Route { ..whole, length: length_of(track) }).size
+  for spare, encoded in answers {
+    route = decode(encoded.code, track.size)
+    expect route.points == track and encoded.deviation == 0
+    expect (route.length is not none) == (size_with_length <= needed + spare)
   }
 }

@@ -7,6 +7,7 @@ import ../src/helpers {
 }
 import ../src/route { Point, Route, Stop }
 import ../trail { Encoded, decode, encode, encode_recorded }
+import ./promises { expect_more_room_is_no_worse }
 
 fn sawtooth_point(x: Int, raised: Int) -> Point {
   Point { x, y: 2 * min(x % 200, 200 - x % 200) + raised }
@@ -217,6 +218,8 @@ fn drawn_wave(edit rng: random.Rng) -> List<Int> {
   })))
 }
 
+fn distance(a: Point, b: Point) -> F64 { distance_to_leg(a, b, b) }
+
 // Records laps through these corners, as README.md supposes for a tolerance of 15. There's a point
 // every 6 to 10, and each is up to 3 off in each coordinate.
 fn recorded_loop(edit rng: random.Rng, corners: [Point], laps: Size) -> List<Point> {
@@ -260,15 +263,9 @@ test "more room never gives a worse route for laps that cross themselves" {
   set_time_limit(120s)
   var rng = random.new(each(0..20))
   track = recorded_loop(edit rng, drawn_loop(edit rng, each(Shape.all)), 6)
-  var least = Int.max_value()
-  for limit in 20..200 by 12 {
-    encoded = encode_recorded(track, [], limit, 15)
-    expect encoded.deviation <= least
-    least = encoded.deviation
-  }
+  limits = List.filled_by(15, i => 20 + 12 * i)
+  expect_more_room_is_no_worse(track, limits.map(limit => encode_recorded(track, [], limit, 15)))
 }
-
-fn distance(a: Point, b: Point) -> F64 { distance_to_leg(a, b, b) }
 
 // A slow model of stand-ins. Each is one of the track's points, within the tolerance of the one
 // that it replaces, and the start, the finish and the stops have none. This tries every way for the
@@ -312,7 +309,7 @@ test "at every limit, a tolerance keeps the promises and never does harm" (
   var rng = random.new(seed)
   track = recorded_tour(edit rng, 30, each(1, 8, 200))
   stops = drawn_stops(edit rng, track, stop_count)
-  var least = Int.max_value(), had_length = false
+  var answers = List<Encoded>()
   for limit in 0..130 {
     plain = encode(track, stops, limit) catch :too_long(needed) {
       expect encode_recorded(track, stops, limit, tolerance) fails :too_long(n) and n == needed
@@ -322,24 +319,21 @@ test "at every limit, a tolerance keeps the promises and never does harm" (
     encoded = encode_recorded(track, stops, limit, tolerance)
     expect encoded.code.size <= limit
     expect encoded == plain or (encoded.deviation < plain.deviation and tolerance > 0)
-
-    // More room never gives a worse route.
-    expect encoded.deviation <= least
-    least = encoded.deviation
+    answers.push(encoded)
 
     route = decode(encoded.code, track.size)
     expect route.stops.size == stops.size
     if route.length is none {
       // Only a code with no room for a length has none, and these take four characters at most.
       expect encoded == plain and limit < plain.code.size + 4
-      expect not had_length
     } else {
       expect is_length(route.length, track)
-      had_length = true
     }
 
     expect least_deviation(route, track, stops, tolerance) <= F64(encoded.deviation) + float_error
   }
+
+  expect_more_room_is_no_worse(track, answers)
 }
 
 test "an empty track or a misplaced stop is refused, as without a tolerance" {
