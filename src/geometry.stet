@@ -177,6 +177,7 @@ pub fn worst_square(track: [Point], kept: [Size]) -> Square {
 
   var worst: Square = 0
   for leg in 1..kept.size {
+    // `worst` is the least square that covers the legs so far.
     invariant every square: Int {
       if square >= 0 {
         (worst <= square) == legs_are_within(track, kept, leg, square)

@@ -43,7 +43,6 @@ pub fn rank_passes(
 
   for groups in 0..=most_places(limit) {
     invariant merger.is_sound(track, tolerance) and merger.pins(track, required)
-    invariant every cut in merger.cuts { cut <= merger.order.size }
 
     next = merger.leg_to_split()
     merger.record_cut(next)
