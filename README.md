@@ -98,7 +98,7 @@ The length is `None`, which isn't the same as 0, only in these cases:
 - The start, the finish and the stops fit the limit, but leave no room for the length. See "Tight links" below.
 - The length is over 2^56, which takes more than 25 million points, even from corner to corner of the grid.
 
-A decoder from before codes had a length refuses one that has it, as `UnknownVersion`.
+A code begins with its version, so a decoder from before codes had a length refuses one that has it, as `UnknownVersion`.
 
 ## Tight links
 A hike is refused as `TooLong` when its start, finish and stops alone won't fit, and `needed` is how many characters they take. That leaves out the hike's length. It goes by those points even where the whole track folds into a shorter code than they do.
